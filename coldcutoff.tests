@@ -1,0 +1,69 @@
+fn hour(n: Int) -> Moment { Moment.epoch() + n * 1h }
+
+// Has "a" of 100 bytes and "b" of 20, both last used at hour 0.
+fn two_items() -> Tenant<Text> {
+  var tenant = Tenant<Text>.new()
+  tenant.add("a", 100, hour(0))
+  tenant.add("b", 20, hour(0))
+  tenant
+}
+
+fn bytes_of(tenant: Tenant<Text>) -> (Int, Int, Int) {
+  (tenant.fast_bytes, tenant.slow_bytes, tenant.total_bytes())
+}
+
+test "bytes follow an item as it's moved, resized, recalled and removed" {
+  var tenant = two_items()
+  expect bytes_of(tenant) == (120, 0, 120)
+  tenant.record_move("a")
+  expect bytes_of(tenant) == (20, 100, 120)
+  tenant.resize("a", 70)
+  tenant.resize("b", 25)
+  expect bytes_of(tenant) == (25, 70, 95)
+  tenant.record_recall("a", hour(1))
+  expect bytes_of(tenant) == (95, 0, 95)
+  tenant.record_move("b")
+  expect tenant.remove("b")?.bytes == 25
+  expect bytes_of(tenant) == (70, 0, 70)
+  tenant.remove("a")
+  expect bytes_of(tenant) == (0, 0, 0) and tenant.item_count() == 0
+}
+
+test "a refused report says why, and changes nothing" {
+  var tenant = two_items()
+  tenant.record_move("b")
+  before = copy tenant
+  expect tenant.add("a", 1, hour(1)) fails :duplicate_item
+  expect tenant.record_move("b") fails :already_slow
+  expect tenant.record_recall("a", hour(9)) fails :already_fast
+  expect tenant.resize("c", 1) fails :unknown_item
+  expect tenant.record_move("c") fails :unknown_item
+  expect tenant.record_access("c", hour(9)) fails :unknown_item
+  expect tenant.record_recall("c", hour(9)) fails :unknown_item
+  expect tenant.remove("c") is none
+  expect tenant == before
+}
+
+test "the total can reach the largest Int, but not pass it" {
+  var tenant = two_items()
+  tenant.add("c", Int.max_value() - 120, hour(0))
+  tenant.record_move("c")
+  tenant.add("empty", 0, hour(0))
+  expect tenant.add("d", 1, hour(0)) fails :too_many_bytes
+  expect tenant.resize("b", 21) fails :too_many_bytes
+  expect tenant.total_bytes() == Int.max_value()
+}
+
+test "a late report doesn't turn back an item's last use" {
+  var tenant = two_items()
+  tenant.record_access("a", hour(9))
+  tenant.record_access("a", hour(4))
+  expect tenant.get("a")?.last_used == hour(9)
+}
+
+test "a slow item that's read in place stays slow" {
+  var tenant = two_items()
+  tenant.record_move("a")
+  tenant.record_access("a", hour(2))
+  expect tenant.get("a") == Item { bytes: 100, tier: :slow, last_used: hour(2) }
+}
