@@ -1,0 +1,55 @@
+// A histogram of idle ages. Its buckets begin at the cutoffs, so what it says about each cutoff is
+// exact.
+
+// The cutoffs to choose from, shortest first.
+pub type Cutoffs = List<Duration>
+  where are_cutoffs(it), "must be one or more positive durations, each longer than the last"
+
+fn are_cutoffs(ages: [Duration]) -> Bool {
+  ages.size > 0 and ages[0] > 0s and every i in 1..ages.size { ages[i - 1] < ages[i] }
+}
+
+// Bucket n holds the ages that reach exactly n of the cutoffs.
+pub type Histogram { pub readonly cutoffs: Cutoffs, buckets: List<Int> }
+  claim @buckets.size == @cutoffs.size + 1
+
+pub fn Histogram.new(take cutoffs: Cutoffs) -> Histogram {
+  claim result.cutoffs == old cutoffs
+  claim every i in 0..result.cutoffs.size { result.reaching(i) == 0 }
+
+  buckets = List.filled(cutoffs.size + 1, 0)
+  Histogram { cutoffs, buckets }
+}
+
+pub fn Histogram.add(edit self, age: Duration, weight: Int) {
+  // An age counts toward each cutoff that it reaches, and no other.
+  claim every i, cutoff in @cutoffs {
+    @reaching(i) == (old self).reaching(i) + if age >= cutoff { weight } else { 0 }
+  }
+
+  @buckets[@cutoffs.partition_point(cutoff => cutoff <= age)] += weight
+}
+
+// Returns, for each cutoff, the total weight of the ages that are at least that long.
+pub fn Histogram.totals(self) -> List<Int> {
+  claim result.size == @cutoffs.size
+  claim every i, total in result { total == @reaching(i) }
+
+  var totals = List.filled(@cutoffs.size, 0), total = 0
+  for i in reverse 0..@cutoffs.size {
+    invariant total == @buckets[i + 1..].sum()
+    invariant every done in i..@cutoffs.size { totals[done] == @reaching(done) }
+
+    total += @buckets[i + 1]
+    totals[i] = total
+  }
+
+  totals
+}
+
+// The total weight of the ages that reach the cutoff at this position.
+pub spec fn Histogram.reaching(self, position: Int) -> Int {
+  require 0 <= position < @cutoffs.size
+
+  @buckets[position + 1..].sum()
+}
