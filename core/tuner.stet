@@ -1,0 +1,126 @@
+// Chooses the cutoff, from the recalls that each one would have caused in recent periods.
+
+import ./histogram { Cutoffs, Histogram }
+
+pub type Count = Int where it >= 0
+
+pub data Policy {
+  cutoffs: Cutoffs,
+  // The most recalls that one period may have.
+  recall_limit: Count,
+  // How many of the latest periods the cutoff is chosen from.
+  window: Int where it >= 1 = 30,
+  // The cutoff has to have kept the limit in at least this percentage of those, and in the last
+  // one.
+  percentile: Int where 1 <= it <= 100 = 100,
+  // There's no cutoff until this many periods have closed.
+  warm_up: Int where it >= 1 = 7,
+}
+
+// What happened in a period that has closed.
+pub data Period {
+  // How many recalls were reported, and whether that was more than the limit.
+  recalls: Int,
+  broke_limit: Bool,
+  // How many recalls each of the policy's cutoffs would have caused, in the same order.
+  recalls_by_cutoff: List<Int>,
+}
+
+pub type Tuner {
+  pub readonly policy: Policy,
+  // With no cutoff nothing moves, so none counts as longer than any other.
+  pub readonly cutoff: Duration? = none,
+  // The periods in the window, oldest first.
+  pub readonly recent: List<Period> = [],
+  pub readonly periods_closed: Count = 0,
+  // These two are for the period that's open.
+  pub readonly recalls: Count = 0,
+  pub readonly ages_at_use: Histogram,
+}
+  claim @ages_at_use.cutoffs == @policy.cutoffs
+  claim every period in @recent { period.recalls_by_cutoff.size == @policy.cutoffs.size }
+  claim @recent.size == min(@periods_closed, @policy.window)
+
+pub fn Tuner.new(policy: Policy) -> Tuner {
+  Tuner { policy, ages_at_use: Histogram.new(policy.cutoffs) }
+}
+
+// Counts a use that would have been a recall under any cutoff of up to this age.
+pub fn Tuner.count_use(edit self, age: Duration) { @ages_at_use.add(age, 1) }
+
+pub fn Tuner.count_recall(edit self) { @recalls += 1 }
+
+pub fn Tuner.set_recall_limit(edit self, limit: Count) { @policy.recall_limit = limit }
+
+pub fn Tuner.close_period(edit self) -> Period {
+  claim @policy == old @policy and @periods_closed == old @periods_closed + 1
+
+  // The period holds what was counted, and joins the window. The next one starts from nothing.
+  claim result.recalls == old @recalls and @recalls == 0
+  claim result.broke_limit == (result.recalls > @policy.recall_limit)
+  claim every i in 0..@policy.cutoffs.size {
+    result.recalls_by_cutoff[i] == (old @ages_at_use).reaching(i) and @ages_at_use.reaching(i) == 0
+  }
+
+  claim @recent == (old @recent + [result])[max(0, old @recent.size + 1 - @policy.window)..]
+
+  // The new cutoff is one that's allowed, and no shorter one is.
+  claim if @cutoff is some(chosen) {
+    any i, cutoff in @policy.cutoffs { cutoff == chosen and @allows(i, result, old @cutoff) }
+  }
+
+  claim every i, cutoff in @policy.cutoffs {
+    if @allows(i, result, old @cutoff) { @cutoff is some(chosen) and chosen <= cutoff }
+  }
+
+  period = Period {
+    recalls: @recalls,
+    broke_limit: @recalls > @policy.recall_limit,
+    recalls_by_cutoff: @ages_at_use.totals(),
+  }
+
+  @recalls = 0
+  @ages_at_use = Histogram.new(@policy.cutoffs)
+  @periods_closed += 1
+  @recent.push(period)
+  if @recent.size > @policy.window { _ = @recent.remove(0) }
+
+  @cutoff = @next_cutoff(period)
+  period
+}
+
+fn Tuner.next_cutoff(self, latest: Period) -> Duration? {
+  if @periods_closed < @policy.warm_up { return none }
+
+  // Recalls can break the limit while the histogram looks fine, as when they're of items that moved
+  // under an earlier, shorter cutoff. If there's no cutoff now, any cutoff would be shorter.
+  floor = if latest.broke_limit { try @cutoff } else { 0s }
+  for position, cutoff in @policy.cutoffs {
+    if cutoff >= floor and @is_cautious(position, latest) { return cutoff }
+  }
+
+  none
+}
+
+// The latest period is never let off as an outlier, since it may be the start of a new pattern.
+fn Tuner.is_cautious(self, position: Int, latest: Period) -> Bool {
+  limit = @policy.recall_limit
+  if latest.recalls_by_cutoff[position] > limit { return false }
+  kept = @recent.count(period => period.recalls_by_cutoff[position] <= limit)
+  kept * 100 >= @recent.size * @policy.percentile
+}
+
+// Whether the cutoff at this position may follow the previous one, once the latest period is in the
+// window.
+pub spec fn Tuner.allows(self, position: Int, latest: Period, previous: Duration?) -> Bool {
+  require 0 <= position < @policy.cutoffs.size and position < latest.recalls_by_cutoff.size
+
+  limit = @policy.recall_limit
+  breaches = @recent.count(period => period.recalls_by_cutoff[position] > limit)
+  is_no_shorter = previous is some(age) and @policy.cutoffs[position] >= age
+
+  @periods_closed >= @policy.warm_up
+    and latest.recalls_by_cutoff[position] <= limit
+    and breaches * 100 <= @recent.size * (100 - @policy.percentile)
+    and (latest.recalls <= limit or is_no_shorter)
+}

@@ -1,0 +1,65 @@
+const policy = Policy { cutoffs: [1h, 2h, 4h], recall_limit: 1, window: 4, warm_up: 1 }
+
+// Closes a period in which items were used at these idle ages, and returns the new cutoff.
+fn Tuner.run_period(edit self, ages: [Duration], recalls: Int = 0) -> Duration? {
+  for age in ages { @count_use(age) }
+  for _ in 0..recalls { @count_recall() }
+  _ = @close_period()
+  @cutoff
+}
+
+test "the cutoff is the shortest that keeps the limit, which a period may reach" {
+  var tuner = Tuner.new(policy)
+  expect tuner.run_period([30m, 1h, 90m, 5h]) == 2h
+  expect tuner.recent == [Period { recalls: 0, broke_limit: false, recalls_by_cutoff: [3, 1, 1] }]
+}
+
+test "there's no cutoff if even the longest would break the limit" {
+  var tuner = Tuner.new(policy)
+  expect tuner.run_period([]) == 1h
+  expect tuner.run_period([4h, 9h]) is none
+}
+
+test "there's no cutoff during the warm-up, even if that's longer than the window" {
+  var tuner = Tuner.new(Policy { ..policy, warm_up: 6 })
+  for _ in 0..5 { expect tuner.run_period([]) is none }
+  expect tuner.run_period([]) == 1h
+}
+
+test "a busy period keeps the cutoff long until it leaves the window" {
+  var tuner = Tuner.new(policy)
+  expect tuner.run_period([3h, 3h]) == 4h
+  for _ in 0..3 { expect tuner.run_period([]) == 4h }
+  expect tuner.run_period([]) == 1h
+}
+
+test "a percentile lets off an outlier, but not while it's the latest period" {
+  (percentile, afterward) = each((75, 1h), (76, 4h))
+  var tuner = Tuner.new(Policy { ..policy, percentile })
+  for _ in 0..3 { expect tuner.run_period([]) == 1h }
+  expect tuner.run_period([3h, 3h]) == 4h
+  expect tuner.run_period([]) == afterward
+}
+
+test "recalls over the limit hold a cutoff that the histograms would shorten" {
+  var tuner = Tuner.new(Policy { ..policy, window: 1 })
+  expect tuner.run_period([3h, 3h]) == 4h
+  expect tuner.run_period([], recalls: 2) == 4h
+  expect tuner.run_period([], recalls: 1) == 1h
+}
+
+test "recalls over the limit let the cutoff grow, and don't start moves again" {
+  var tuner = Tuner.new(Policy { ..policy, window: 1 })
+  expect tuner.run_period([]) == 1h
+  expect tuner.run_period([1h, 1h], recalls: 2) == 2h
+  expect tuner.run_period([9h, 9h], recalls: 2) is none
+  expect tuner.run_period([], recalls: 2) is none
+}
+
+test "a new limit is applied to the whole window when the period closes" {
+  var tuner = Tuner.new(policy)
+  expect tuner.run_period([3h, 3h]) == 4h
+  tuner.set_recall_limit(2)
+  expect tuner.cutoff == 4h
+  expect tuner.run_period([]) == 1h
+}
