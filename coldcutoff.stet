@@ -6,10 +6,16 @@
 
 pub module
 
+import ./core/histogram
 import ./core/item as items
+import ./core/tuner as tuning { Tuner }
 
 pub type ByteCount = items.ByteCount
+pub type Count = tuning.Count
+pub type Cutoffs = histogram.Cutoffs
 pub type Item = items.Item
+pub type Period = tuning.Period
+pub type Policy = tuning.Policy
 pub type Tier = items.Tier
 
 // Why a report was refused. A refused report changes nothing.
@@ -27,11 +33,12 @@ Refusal is Shown {
   }
 }
 
-// One tenant's items. An Id is whatever names an item, such as a page number or a path.
+// One tenant's items and cutoff. An Id is whatever names an item, such as a page number or a path.
 pub type Tenant<Id: Key + Owned + Copy> {
   items: Map<Id, Item>,
   pub readonly fast_bytes: Int,
   pub readonly slow_bytes: Int,
+  tuner: Tuner,
 }
   // Each tier's count is exactly the size of the items that are in it.
   claim @fast_bytes == @items.values().sum(item => if item.tier is :fast { item.bytes } else { 0 })
@@ -39,11 +46,14 @@ pub type Tenant<Id: Key + Owned + Copy> {
   // Fast and slow bytes add up to the tenant's exact total, which fits in an Int.
   claim @fast_bytes + @slow_bytes == @items.values().sum(item => item.bytes)
   claim @fast_bytes + @slow_bytes <= Int.max_value()
+  // The cutoff only changes when a period closes.
+  claim every pub method except [close_period] { @tuner.cutoff == old @tuner.cutoff }
 
-pub fn Tenant.new() -> Tenant<Id> {
+pub fn Tenant.new(policy: Policy) -> Tenant<Id> {
+  claim result.cutoff() is none and result.policy() == policy
   claim every id: Id { result.get(id) is none }
 
-  Tenant { items: Map(), fast_bytes: 0, slow_bytes: 0 }
+  Tenant { items: Map(), fast_bytes: 0, slow_bytes: 0, tuner: Tuner.new(policy) }
 }
 
 pub fn Tenant.get(self, id: read Id) -> Item? { @items.get(id) }
@@ -55,6 +65,15 @@ pub fn Tenant.total_bytes(self) -> Int {
 
   @fast_bytes + @slow_bytes
 }
+
+// How long an item has to be idle to be proposed. This is none, and nothing is proposed, during the
+// warm-up and whenever no cutoff is cautious enough.
+pub fn Tenant.cutoff(self) -> Duration? { @tuner.cutoff }
+
+pub fn Tenant.policy(self) -> read Policy { @tuner.policy }
+
+// The periods that the cutoff was chosen from, oldest first.
+pub fn Tenant.recent_periods(self) -> [Period] { @tuner.recent }
 
 // Starts tracking an item that's in fast storage. For an item that's older than the Tenant, give
 // the time that it was really last used, if you know it.
@@ -132,7 +151,7 @@ pub fn Tenant.record_access(edit self, id: read Id, at: Moment) fails Refusal {
   }
 
   edit item = @items.get(id) else fail :unknown_item
-  item.mark_used(at)
+  @tuner.count_use(item.mark_used(at))
 }
 
 // Reports that an item was fetched back to fast storage. That's a use of it too, or it would be
@@ -148,10 +167,30 @@ pub fn Tenant.record_recall(edit self, id: read Id, at: Moment) fails Refusal {
 
   edit item = @items.get(id) else fail :unknown_item
   if item.tier is :fast { fail :already_fast }
-  item.mark_used(at)
+  @tuner.count_use(item.mark_used(at))
+  @tuner.count_recall()
   item.tier = :fast
   @slow_bytes -= item.bytes
   @fast_bytes += item.bytes
+}
+
+// Ends the period that's open, and chooses the cutoff for the next. Call it at a steady interval,
+// even if nothing has happened, since the recall limit is for one period.
+pub fn Tenant.close_period(edit self) -> ignorable Period {
+  // A period that breaks the recall limit never shortens the cutoff, or sets one if there was none.
+  claim result.recalls == old @tuner.recalls
+  claim if result.recalls > @policy().recall_limit and @cutoff() is some(next) {
+    (old self).cutoff() is some(previous) and next >= previous
+  }
+
+  @tuner.close_period()
+}
+
+// Changes the limit, for the period that's open and those after it.
+pub fn Tenant.set_recall_limit(edit self, limit: Count) {
+  claim @policy() == Policy { ..(old self).policy(), recall_limit: limit }
+
+  @tuner.set_recall_limit(limit)
 }
 
 fn Tenant.has_room_for(self, growth: Int) -> Bool { @total_bytes().checked_add(growth) is not none }

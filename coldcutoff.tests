@@ -1,8 +1,10 @@
+const policy = Policy { cutoffs: [1h, 2h, 4h], recall_limit: 0, window: 1, warm_up: 1 }
+
 fn hour(n: Int) -> Moment { Moment.epoch() + n * 1h }
 
 // Has "a" of 100 bytes and "b" of 20, both last used at hour 0.
 fn two_items() -> Tenant<Text> {
-  var tenant = Tenant<Text>.new()
+  var tenant = Tenant<Text>.new(policy)
   tenant.add("a", 100, hour(0))
   tenant.add("b", 20, hour(0))
   tenant
@@ -66,4 +68,37 @@ test "a slow item that's read in place stays slow" {
   tenant.record_move("a")
   tenant.record_access("a", hour(2))
   expect tenant.get("a") == Item { bytes: 100, tier: :slow, last_used: hour(2) }
+}
+
+test "a use counts against each cutoff that its idle age reached, even across periods" {
+  var tenant = two_items()
+  tenant.record_access("a", hour(1))
+  tenant.record_access("a", hour(3))
+  expect tenant.close_period().recalls_by_cutoff == [2, 1, 0]
+  expect tenant.cutoff() == 4h
+  tenant.record_access("b", hour(4))
+  expect tenant.close_period().recalls_by_cutoff == [1, 1, 1]
+  expect tenant.cutoff() is none
+}
+
+test "a recall counts once, whether its access is reported before it, after it or not at all" {
+  var tenant = two_items()
+  tenant.record_move("a")
+  if each(true, false) { tenant.record_access("a", hour(2)) }
+  tenant.record_recall("a", hour(2))
+  if each(true, false) { tenant.record_access("a", hour(2)) }
+  expect tenant.close_period()
+    == Period { recalls: 1, broke_limit: true, recalls_by_cutoff: [1, 1, 0] }
+}
+
+test "the recall of an item that was moved early still holds the cutoff" {
+  var tenant = two_items()
+  tenant.record_access("a", hour(3))
+  tenant.close_period()
+  tenant.record_move("a")
+  tenant.record_recall("a", hour(3) + 1m)
+  expect tenant.close_period().recalls_by_cutoff == [0, 0, 0]
+  expect tenant.cutoff() == 4h
+  tenant.close_period()
+  expect tenant.cutoff() == 1h
 }
