@@ -8,13 +8,16 @@ pub module
 
 import ./core/histogram
 import ./core/item as items
+import ./core/plan as planning
 import ./core/tuner as tuning { Tuner }
 
+pub type Alternative = planning.Alternative
 pub type ByteCount = items.ByteCount
 pub type Count = tuning.Count
 pub type Cutoffs = histogram.Cutoffs
 pub type Item = items.Item
 pub type Period = tuning.Period
+pub type Plan<Id: Owned> = planning.Plan<Id>
 pub type Policy = tuning.Policy
 pub type Tier = items.Tier
 
@@ -125,7 +128,8 @@ pub fn Tenant.remove(edit self, id: read Id) -> ignorable Item? {
   item
 }
 
-// Reports that an item has moved to slow storage.
+// Reports that an item has moved to slow storage. It needn't have been proposed, since the counts
+// have to follow where the bytes really are.
 pub fn Tenant.record_move(edit self, id: read Id) fails Refusal {
   claim if (old self).get(id) is some(was) and was.tier is :fast {
     succeeds and @get(id) == Item { ..was, tier: :slow } and @differs_only_at(id, old self)
@@ -184,6 +188,38 @@ pub fn Tenant.close_period(edit self) -> ignorable Period {
   }
 
   @tuner.close_period()
+}
+
+// Returns the items to move, and what each cutoff would save. It looks at every item. An item
+// counts as fast, and is proposed again, until its move is reported.
+pub fn Tenant.plan(self, now: Moment) -> Plan<Id> {
+  claim result.cutoff == @cutoff()
+
+  // An item that was used more recently than the cutoff is never proposed.
+  claim every id in result.moves {
+    @get(id) is some(item) and @cutoff() is some(cutoff) and now - item.last_used >= cutoff
+  }
+
+  // The items that should move are proposed, and no others.
+  claim every id: Id { result.moves.has(id) == @should_move(id, now) }
+
+  Plan {
+    cutoff: @cutoff(),
+    moves: if @cutoff() is some(cutoff) { planning.moves(@items, cutoff, now) } else { [] },
+    alternatives: planning.alternatives(@items, @tuner, now),
+  }
+}
+
+// Whether a plan made now would propose this item. If a plan takes a while to carry out, ask this
+// just before each move.
+pub fn Tenant.should_move(self, id: read Id, now: Moment) -> Bool {
+  claim result
+    == (@get(id) is some(item)
+      and @cutoff() is some(cutoff)
+      and item.tier is :fast
+      and now - item.last_used >= cutoff)
+
+  @get(id) is some(item) and @cutoff() is some(cutoff) and item.should_move(cutoff, now)
 }
 
 // Changes the limit, for the period that's open and those after it.

@@ -102,3 +102,58 @@ test "the recall of an item that was moved early still holds the cutoff" {
   tenant.close_period()
   expect tenant.cutoff() == 1h
 }
+
+test "nothing is proposed before there's a cutoff, but the savings are shown" {
+  plan = two_items().plan(hour(3))
+  expect plan.cutoff is none and plan.moves.is_empty()
+  expect plan.alternatives.map(other => other.saved_bytes) == [120, 120, 0]
+  expect plan.alternatives.all(
+    other => other.latest_recalls is none and other.worst_recalls is none
+  )
+}
+
+test "an item is proposed from the moment that it reaches the cutoff, until it has moved" {
+  var tenant = two_items()
+  tenant.close_period()
+  expect tenant.plan(hour(1) - 1us).moves.is_empty()
+  expect tenant.plan(hour(1)).moves == ["a", "b"]
+  tenant.record_move("a")
+  expect tenant.plan(hour(1)).moves == ["b"]
+}
+
+test "an item that's used after a plan was made should no longer move" {
+  var tenant = two_items()
+  tenant.close_period()
+  plan = tenant.plan(hour(5))
+  tenant.record_access("a", hour(5))
+  expect plan.moves.filter(id => tenant.should_move(id, hour(5))) == ["b"]
+}
+
+test "times at the ends of the clock's range are ordinary times" {
+  var tenant = Tenant<Text>.new(policy)
+  tenant.add("ancient", 1, Moment.from_seconds(-576_460_752_303))
+  tenant.add("future", 2, Moment.from_seconds(576_460_752_303))
+  tenant.record_access("future", hour(0))
+  expect tenant.close_period().recalls_by_cutoff == [0, 0, 0]
+  expect tenant.plan(hour(0)).moves == ["ancient"]
+}
+
+test "each alternative has its own savings and recalls" {
+  var tenant = Tenant<Int>.new(Policy { ..policy, window: 2 })
+  tenant.add(1, 1000, hour(0))
+  tenant.add(2, 200, hour(2))
+  tenant.add(3, 30, hour(0))
+  tenant.record_access(3, hour(1))
+  tenant.record_access(3, hour(3))
+  tenant.close_period()
+  tenant.record_access(3, hour(4))
+  tenant.record_move(1)
+  tenant.close_period()
+
+  alternatives = tenant.plan(hour(5)).alternatives
+  expect alternatives.map(other => other.cutoff) == [1h, 2h, 4h]
+  expect alternatives.map(other => other.saved_bytes) == [1230, 1200, 1000]
+  expect alternatives.map(other => other.bytes_to_move) == [230, 200, 0]
+  expect alternatives.filter_map(other => other.latest_recalls) == [1, 0, 0]
+  expect alternatives.filter_map(other => other.worst_recalls) == [2, 1, 0]
+}

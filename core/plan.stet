@@ -1,0 +1,61 @@
+// Works out what to move now, and what the other cutoffs would save and cost.
+
+import ./histogram { Histogram }
+import ./item { Item }
+import ./tuner { Tuner }
+
+pub data Plan<Id: Owned> {
+  cutoff: Duration?,
+  // The items to move to slow storage, in no particular order.
+  moves: List<Id>,
+  // One for each of the policy's cutoffs, including the chosen one, shortest first.
+  alternatives: List<Alternative>,
+}
+
+pub data Alternative {
+  cutoff: Duration,
+  // The size of all the items that are cold by this cutoff, including those that have already
+  // moved.
+  saved_bytes: Int,
+  // The part of that which is still in fast storage.
+  bytes_to_move: Int,
+  // The recalls that it would have caused in the latest period, and in the worst recent one. These
+  // are none until a period has closed.
+  latest_recalls: Int?,
+  worst_recalls: Int?,
+}
+
+pub fn moves<Id: Key + Owned + Copy>(
+  items: Map<Id, Item>,
+  cutoff: Duration,
+  now: Moment,
+) -> List<Id> {
+  var ids = List<Id>()
+  for id, item in items {
+    if item.should_move(cutoff, now) { ids.push(id) }
+  }
+
+  ids
+}
+
+pub fn alternatives<Id: Key>(items: Map<Id, Item>, tuner: Tuner, now: Moment) -> List<Alternative> {
+  cutoffs = tuner.policy.cutoffs
+  var all_ages = Histogram.new(cutoffs), fast_ages = Histogram.new(cutoffs)
+  for _, item in items {
+    all_ages.add(item.idle_age(now), item.bytes)
+    if item.tier is :fast { fast_ages.add(item.idle_age(now), item.bytes) }
+  }
+
+  saved = all_ages.totals()
+  to_move = fast_ages.totals()
+  List.filled_by(cutoffs.size, i => {
+    recalls = tuner.recent.map(period => period.recalls_by_cutoff[i])
+    Alternative {
+      cutoff: cutoffs[i],
+      saved_bytes: saved[i],
+      bytes_to_move: to_move[i],
+      latest_recalls: recalls.last(),
+      worst_recalls: recalls.max(),
+    }
+  })
+}
