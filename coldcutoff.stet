@@ -128,6 +128,32 @@ pub fn Tenant.remove(edit self, id: read Id) -> ignorable Item? {
   item
 }
 
+// Keeps an item from being proposed until it's unpinned. Pins don't nest, and a slow item stays
+// slow until it's recalled.
+pub fn Tenant.pin(edit self, id: read Id, at: Moment) fails Refusal {
+  claim if (old self).get(id) is some(was) {
+    succeeds
+      and @get(id) == Item { ..was, pinned_since: was.pinned_since else at }
+      and @differs_only_at(id, old self)
+  } else {
+    fails and identical(self, old self)
+  }
+
+  edit item = @items.get(id) else fail :unknown_item
+  if not item.is_pinned() { item.pinned_since = at }
+}
+
+pub fn Tenant.unpin(edit self, id: read Id) fails Refusal {
+  claim if (old self).get(id) is some(was) {
+    succeeds and @get(id) == Item { ..was, pinned_since: none } and @differs_only_at(id, old self)
+  } else {
+    fails and identical(self, old self)
+  }
+
+  edit item = @items.get(id) else fail :unknown_item
+  item.pinned_since = none
+}
+
 // Reports that an item has moved to slow storage. It needn't have been proposed, since the counts
 // have to follow where the bytes really are.
 pub fn Tenant.record_move(edit self, id: read Id) fails Refusal {
@@ -195,6 +221,9 @@ pub fn Tenant.close_period(edit self) -> ignorable Period {
 pub fn Tenant.plan(self, now: Moment) -> Plan<Id> {
   claim result.cutoff == @cutoff()
 
+  // A pinned item is never proposed.
+  claim every id in result.moves { @get(id) is some(item) and item.pinned_since is none }
+
   // An item that was used more recently than the cutoff is never proposed.
   claim every id in result.moves {
     @get(id) is some(item) and @cutoff() is some(cutoff) and now - item.last_used >= cutoff
@@ -217,6 +246,7 @@ pub fn Tenant.should_move(self, id: read Id, now: Moment) -> Bool {
     == (@get(id) is some(item)
       and @cutoff() is some(cutoff)
       and item.tier is :fast
+      and item.pinned_since is none
       and now - item.last_used >= cutoff)
 
   @get(id) is some(item) and @cutoff() is some(cutoff) and item.should_move(cutoff, now)

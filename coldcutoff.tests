@@ -157,3 +157,24 @@ test "each alternative has its own savings and recalls" {
   expect alternatives.filter_map(other => other.latest_recalls) == [1, 0, 0]
   expect alternatives.filter_map(other => other.worst_recalls) == [2, 1, 0]
 }
+
+test "a pinned item is neither proposed nor counted as a saving, until it's unpinned" {
+  var tenant = two_items()
+  tenant.close_period()
+  tenant.pin("a", hour(8))
+  expect tenant.plan(hour(9)).moves == ["b"]
+  expect tenant.plan(hour(9)).alternatives.map(other => other.saved_bytes) == [20, 20, 20]
+  tenant.unpin("a")
+  expect tenant.plan(hour(9)).moves == ["a", "b"]
+  expect tenant.pin("c", hour(9)) fails :unknown_item
+  expect tenant.unpin("c") fails :unknown_item
+}
+
+test "a use of a pinned item only counts against cutoffs that it reached before the pin" {
+  var tenant = two_items()
+  tenant.pin("a", hour(2))
+  tenant.pin("a", hour(8))
+  tenant.record_access("a", hour(9))
+  tenant.record_access("a", hour(20))
+  expect tenant.close_period().recalls_by_cutoff == [1, 1, 0]
+}

@@ -3,18 +3,22 @@
 pub type ByteCount = Int where it >= 0
 pub type Tier = fast | slow
 
-pub data Item { bytes: ByteCount, tier: Tier, last_used: Moment }
+pub data Item { bytes: ByteCount, tier: Tier, last_used: Moment, pinned_since: Moment? = none }
+
+pub fn Item.is_pinned(self) -> Bool { @pinned_since is not none }
 
 pub fn Item.idle_age(self, now: Moment) -> Duration { now - @last_used }
 
 pub fn Item.should_move(self, cutoff: Duration, now: Moment) -> Bool {
-  @tier is :fast and @idle_age(now) >= cutoff
+  @tier is :fast and not @is_pinned() and @idle_age(now) >= cutoff
 }
 
-// Returns how long the item had been idle. That's negative for a report that arrives after a later
-// one, so it reaches no cutoff.
+// Returns the idle age that the item had reached while it was free to move. That's negative for a
+// report that arrives after a later one, so it reaches no cutoff.
 pub fn Item.mark_used(edit self, at: Moment) -> Duration {
-  age = @idle_age(at)
+  // A pin stops the clock but doesn't reset it. A database pins a page just before reading it, by
+  // which time a cold page would already have moved.
+  age = @idle_age(min(at, @pinned_since else at))
   @last_used = max(@last_used, at)  // A late report mustn't make the item look idler than it is.
   age
 }

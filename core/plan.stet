@@ -14,8 +14,7 @@ pub data Plan<Id: Owned> {
 
 pub data Alternative {
   cutoff: Duration,
-  // The size of all the items that are cold by this cutoff, including those that have already
-  // moved.
+  // The size of the unpinned items that have been idle this long, whether or not they've moved.
   saved_bytes: Int,
   // The part of that which is still in fast storage.
   bytes_to_move: Int,
@@ -42,6 +41,7 @@ pub fn alternatives<Id: Key>(items: Map<Id, Item>, tuner: Tuner, now: Moment) ->
   cutoffs = tuner.policy.cutoffs
   var all_ages = Histogram.new(cutoffs), fast_ages = Histogram.new(cutoffs)
   for _, item in items {
+    if item.is_pinned() { continue }
     all_ages.add(item.idle_age(now), item.bytes)
     if item.tier is :fast { fast_ages.add(item.idle_age(now), item.bytes) }
   }
