@@ -1,0 +1,174 @@
+// Compares the package with a slow model that has no histograms. For each cutoff, the model runs a
+// storage of its own, moves items there as time passes, and counts the recalls that follow.
+
+import coldcutoff { Alternative, Policy, Tenant }
+import random
+
+// The model's times are in hours.
+const cutoffs = [1, 2, 5, 9]
+
+data Entry {
+  id: Int,
+  bytes: Int,
+  last_used: Int,
+  is_pinned: Bool = false,
+  is_slow: Bool = false,
+  // The cutoffs under which the item would be in slow storage now.
+  slow_under: List<Int> = [],
+}
+
+data Model {
+  policy: Policy,
+  now: Int = 0,
+  entries: List<Entry> = [],
+  cutoff: Int? = none,
+  real_recalls: Int = 0,
+  // A period lists a cutoff once for each recall that it would have caused.
+  open_period: List<Int> = [],
+  closed_periods: List<List<Int>> = [],
+}
+
+fn Entry.is_cold(self, cutoff: Int, now: Int) -> Bool {
+  not @is_pinned and now - @last_used >= cutoff
+}
+
+fn Model.move_under_each_cutoff(edit self) {
+  for edit entry in @entries {
+    for cutoff in cutoffs {
+      if entry.is_cold(cutoff, @now) { entry.slow_under.push_unique(cutoff) }
+    }
+  }
+}
+
+fn Model.use_entry(edit self, position: Int, at: Int) {
+  edit entry = @entries[position]
+  @open_period.extend(entry.slow_under)
+  entry.slow_under = []
+  entry.last_used = at
+}
+
+fn Model.recent_recalls(self, cutoff: Int) -> List<Int> {
+  @closed_periods.last_items(@policy.window).map(period => period.count(hit => hit == cutoff))
+}
+
+fn Model.close_period(edit self) {
+  @closed_periods.push(replace(edit @open_period, []))
+  limit = @policy.recall_limit
+  var choices = cutoffs.filter(cutoff => {
+    recalls = @recent_recalls(cutoff)
+    rank = (recalls.size * @policy.percentile).ceil_div(100)
+    recalls.sorted()[rank - 1] <= limit and recalls[recalls.size - 1] <= limit
+  })
+
+  if @closed_periods.size < @policy.warm_up { choices.clear() }
+  if @real_recalls > limit {
+    choices.retain(choice => @cutoff is some(held) and choice >= held)
+  }
+
+  @cutoff = choices.min()
+  @real_recalls = 0
+}
+
+fn Model.alternative(self, cutoff: Int) -> Alternative {
+  cold = @entries.filter(entry => entry.is_cold(cutoff, @now))
+  recalls = @recent_recalls(cutoff)
+  Alternative {
+    cutoff: cutoff * 1h,
+    saved_bytes: cold.sum(entry => entry.bytes),
+    bytes_to_move: cold.filter(entry => not entry.is_slow).sum(entry => entry.bytes),
+    latest_recalls: recalls.last(),
+    worst_recalls: recalls.max(),
+  }
+}
+
+fn hour(n: Int) -> Moment { Moment.epoch() + n * 1h }
+
+// Makes one random report about an item, to both.
+fn report(edit tenant: Tenant<Int>, edit model: Model, edit rng: random.Rng) {
+  id = rng.below(6)
+  bytes = rng.below(1000)
+  now = model.now
+  position = model.entries.find_where(entry => entry.id == id) else {
+    last_used = now - rng.below(4)
+    tenant.add(id, bytes, hour(last_used))
+    model.entries.push(Entry { id, bytes, last_used })
+    return
+  }
+
+  edit entry = model.entries[position]
+  match rng.below(16) {
+    0 => {
+      tenant.remove(id)
+      _ = model.entries.remove(position)
+    }
+    1 => {
+      tenant.resize(id, bytes)
+      entry.bytes = bytes
+    }
+    2 => {
+      tenant.pin(id, hour(now))
+      entry.is_pinned = true
+    }
+    3..=4 => {
+      tenant.unpin(id)
+      entry.is_pinned = false
+    }
+    5 => tenant.record_access(id, hour(entry.last_used - 3))  // A late report changes nothing.
+    6..=8 if not entry.is_slow => {
+      tenant.record_move(id)
+      entry.is_slow = true
+    }
+    6..=13 if entry.is_slow => {
+      tenant.record_recall(id, hour(now))
+      entry.is_slow = false
+      model.real_recalls += 1
+      model.use_entry(position, now)
+    }
+    else => {
+      tenant.record_access(id, hour(now))
+      model.use_entry(position, now)
+    }
+  }
+}
+
+fn expect_agreement(tenant: Tenant<Int>, model: Model) {
+  fast = model.entries.filter(entry => not entry.is_slow)
+  expect tenant.fast_bytes == fast.sum(entry => entry.bytes)
+  expect tenant.fast_bytes + tenant.slow_bytes == model.entries.sum(entry => entry.bytes)
+
+  plan = tenant.plan(hour(model.now))
+  due = fast.filter(entry => model.cutoff is some(cutoff) and entry.is_cold(cutoff, model.now))
+  expect plan.cutoff == model.cutoff.map(hours => hours * 1h)
+  expect plan.moves.sorted() == due.map(entry => entry.id).sorted()
+  expect plan.alternatives == cutoffs.map(cutoff => model.alternative(cutoff))
+}
+
+test "a tenant agrees with a storage that's run under every cutoff" (seed: u32) {
+  var rng = random.new(seed)
+  policy = Policy {
+    cutoffs: cutoffs.map(hours => hours * 1h),
+    recall_limit: rng.below(4),
+    window: rng.between(1, 6),
+    percentile: rng.between(1, 100),
+    warm_up: rng.between(1, 4),
+  }
+
+  var tenant = Tenant<Int>.new(policy), model = Model { policy }
+  for _ in 0..300 {
+    match rng.below(60) {
+      0 => {
+        model.policy.recall_limit = rng.below(4)
+        tenant.set_recall_limit(model.policy.recall_limit)
+      }
+      1..=4 => {
+        tenant.close_period()
+        model.close_period()
+      }
+      5..=20 => model.now += rng.between(1, 3)
+      else => report(edit tenant, edit model, edit rng)
+    }
+
+    model.move_under_each_cutoff()
+    expect_agreement(tenant, model)
+  }
+}
