@@ -51,6 +51,13 @@ pub type Tenant<Id: Key + Owned + Copy> {
   claim @fast_bytes + @slow_bytes <= Int.max_value()
   // The cutoff only changes when a period closes.
   claim every pub method except [close_period] { @tuner.cutoff == old @tuner.cutoff }
+  // Nothing else adds to a period's counts, or loses any.
+  claim every pub method except [close_period, record_recall] {
+    @tuner.recalls == old @tuner.recalls
+  }
+  claim every pub method except [close_period, record_recall, record_access] {
+    @tuner.ages_at_use == old @tuner.ages_at_use
+  }
 
 pub fn Tenant.new(policy: Policy) -> Tenant<Id> {
   claim result.cutoff() is none and result.policy() == policy
@@ -180,6 +187,8 @@ pub fn Tenant.record_access(edit self, id: read Id, at: Moment) fails Refusal {
     fails and identical(self, old self)
   }
 
+  claim if (old self).get(id) is some(was) { counted_use(old @tuner, @tuner, was, at) }
+
   edit item = @items.get(id) else fail :unknown_item
   @tuner.count_use(item.mark_used(at))
 }
@@ -193,6 +202,10 @@ pub fn Tenant.record_recall(edit self, id: read Id, at: Moment) fails Refusal {
       and @differs_only_at(id, old self)
   } else {
     fails and identical(self, old self)
+  }
+
+  claim if succeeds and (old self).get(id) is some(was) {
+    @tuner.recalls == old @tuner.recalls + 1 and counted_use(old @tuner, @tuner, was, at)
   }
 
   edit item = @items.get(id) else fail :unknown_item
@@ -213,6 +226,16 @@ pub fn Tenant.close_period(edit self) -> ignorable Period {
     (old self).cutoff() is some(previous) and next >= previous
   }
 
+  // If the cutoff in force would have broken the limit, it's given up for a longer one or for none,
+  // even if the caller moved nothing and so had no recalls.
+  claim every i, cutoff in @policy().cutoffs {
+    if (old self).cutoff() == cutoff and result.recalls_by_cutoff[i] > @policy().recall_limit {
+      if @cutoff() is some(next) { next > cutoff }
+    }
+  }
+
+  claim identical(@items, old @items)
+
   @tuner.close_period()
 }
 
@@ -231,6 +254,15 @@ pub fn Tenant.plan(self, now: Moment) -> Plan<Id> {
 
   // The items that should move are proposed, and no others.
   claim every id: Id { result.moves.has(id) == @should_move(id, now) }
+
+  // Each cutoff's savings are exact.
+  claim result.alternatives.size == @policy().cutoffs.size
+  claim every i, other in result.alternatives {
+    other.cutoff == @policy().cutoffs[i]
+      and other.saved_bytes == @items.values().sum(item => cold_bytes(item, other.cutoff, now))
+      and other.bytes_to_move == @items.values()
+        .sum(item => if item.tier is :fast { cold_bytes(item, other.cutoff, now) } else { 0 })
+  }
 
   Plan {
     cutoff: @cutoff(),
@@ -264,4 +296,20 @@ fn Tenant.has_room_for(self, growth: Int) -> Bool { @total_bytes().checked_add(g
 // Whether every item but this one is as it was.
 pub spec fn Tenant.differs_only_at(self, id: Id, before: Tenant<Id>) -> Bool {
   every other: Id { other == id or @get(other) == before.get(other) }
+}
+
+// Whether a use of this item added one recall to each cutoff that would have moved it, and none to
+// the rest. Those are the cutoffs that it reached by the time it was used, and by the time of any
+// pin.
+spec fn counted_use(before: Tuner, after: Tuner, item: Item, at: Moment) -> Bool {
+  after.policy == before.policy and every i, cutoff in before.policy.cutoffs {
+    had_moved = at - item.last_used >= cutoff
+      and if item.pinned_since is some(pinned) { pinned - item.last_used >= cutoff }
+    after.ages_at_use.reaching(i) == before.ages_at_use.reaching(i) + Int(had_moved)
+  }
+}
+
+// What an item adds to a cutoff's savings.
+spec fn cold_bytes(item: Item, cutoff: Duration, now: Moment) -> Int {
+  if item.pinned_since is none and now - item.last_used >= cutoff { item.bytes } else { 0 }
 }

@@ -9,19 +9,21 @@ fn are_cutoffs(ages: [Duration]) -> Bool {
   ages.size > 0 and ages[0] > 0s and every i in 1..ages.size { ages[i - 1] < ages[i] }
 }
 
+pub type Weight = Int where it >= 0
+
 // Bucket n holds the ages that reach exactly n of the cutoffs.
-pub type Histogram { pub readonly cutoffs: Cutoffs, buckets: List<Int> }
+pub type Histogram { pub readonly cutoffs: Cutoffs, buckets: List<Weight> }
   claim @buckets.size == @cutoffs.size + 1
 
 pub fn Histogram.new(take cutoffs: Cutoffs) -> Histogram {
   claim result.cutoffs == old cutoffs
   claim every i in 0..result.cutoffs.size { result.reaching(i) == 0 }
 
-  buckets = List.filled(cutoffs.size + 1, 0)
+  buckets: List<Weight> = List.filled(cutoffs.size + 1, 0)
   Histogram { cutoffs, buckets }
 }
 
-pub fn Histogram.add(edit self, age: Duration, weight: Int) {
+pub fn Histogram.add(edit self, age: Duration, weight: Weight) {
   // An age counts toward each cutoff that it reaches, and no other.
   claim every i, cutoff in @cutoffs {
     @reaching(i) == (old self).reaching(i) + if age >= cutoff { weight } else { 0 }
@@ -34,6 +36,9 @@ pub fn Histogram.add(edit self, age: Duration, weight: Int) {
 pub fn Histogram.totals(self) -> List<Int> {
   claim result.size == @cutoffs.size
   claim every i, total in result { total == @reaching(i) }
+  claim every i, total in result {
+    every shorter in 0..i { result[shorter] >= total }
+  }
 
   var totals = List.filled(@cutoffs.size, 0), total = 0
   for i in reverse 0..@cutoffs.size {
