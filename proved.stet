@@ -1,0 +1,75 @@
+// Laws about many calls in a row. This file is only here for its proofs, and users can't import it.
+
+import ./coldcutoff { ByteCount, Count, Tenant }
+
+pub type Report =
+  | add(Text, ByteCount, Moment)
+  | resize(Text, ByteCount)
+  | remove(Text)
+  | pin(Text, Moment)
+  | unpin(Text)
+  | move(Text)
+  | access(Text, Moment)
+  | recall(Text, Moment)
+  | close_period
+  | set_recall_limit(Count)
+
+fn apply(edit tenant: Tenant<Text>, report: Report) {
+  match report {
+    :add(id, bytes, last_used) => tenant.add(id, bytes, last_used)
+    :resize(id, bytes) => tenant.resize(id, bytes)
+    :remove(id) => tenant.remove(id)
+    :pin(id, at) => tenant.pin(id, at)
+    :unpin(id) => tenant.unpin(id)
+    :move(id) => tenant.record_move(id)
+    :access(id, at) => tenant.record_access(id, at)
+    :recall(id, at) => tenant.record_recall(id, at)
+    :close_period => tenant.close_period()
+    :set_recall_limit(limit) => tenant.set_recall_limit(limit)
+  }
+}
+
+pub fn moves_after_pin(
+  edit tenant: Tenant<Text>,
+  id: Text,
+  at: Moment,
+  later: [Report],
+  now: Moment,
+) -> List<Text> {
+  // A pin protects its item whatever is reported later, until the item is unpinned or removed.
+  claim succeeds == ((old tenant).get(id) is not none)
+  claim if succeeds { not result.has(id) }
+
+  tenant.pin(id, at)
+  for report in later {
+    invariant tenant.get(id) is some(item) and item.pinned_since is not none
+
+    if report == :unpin(id) or report == :remove(id) { break }
+    apply(edit tenant, report) catch _ { continue }
+  }
+
+  tenant.plan(now).moves
+}
+
+pub fn moves_after_access(
+  edit tenant: Tenant<Text>,
+  id: Text,
+  at: Moment,
+  later: [Report],
+  now: Moment,
+) -> List<Text> {
+  // An access protects its item for a whole cutoff, whatever is reported later and in whatever
+  // order, until the item is removed.
+  claim succeeds == ((old tenant).get(id) is not none)
+  claim if succeeds and result.has(id) { tenant.cutoff() is some(cutoff) and now - at >= cutoff }
+
+  tenant.record_access(id, at)
+  for report in later {
+    invariant tenant.get(id) is some(item) and item.last_used >= at
+
+    if report == :remove(id) { break }
+    apply(edit tenant, report) catch _ { continue }
+  }
+
+  tenant.plan(now).moves
+}
