@@ -6,6 +6,7 @@
 
 pub module
 
+import bytes { Bytes }
 import ./core/histogram
 import ./core/item as items
 import ./core/plan as planning
@@ -58,6 +59,9 @@ pub type Tenant<Id: Key + Owned + Copy> {
   claim every pub method except [close_period, record_recall, record_access] {
     @tuner.ages_at_use == old @tuner.ages_at_use
   }
+
+// A tenant's history can take weeks to gather, so the caller can save it across a restart.
+pub Tenant<Id: Bytes<For>> is Bytes
 
 pub fn Tenant.new(policy: Policy) -> Tenant<Id> {
   claim result.cutoff() is none and result.policy() == policy

@@ -1,3 +1,5 @@
+import bytes
+
 const policy = Policy { cutoffs: [1h, 2h, 4h], recall_limit: 0, window: 1, warm_up: 1 }
 
 fn hour(n: Int) -> Moment { Moment.epoch() + n * 1h }
@@ -177,4 +179,33 @@ test "a use of a pinned item only counts against cutoffs that it reached before 
   tenant.record_access("a", hour(9))
   tenant.record_access("a", hour(20))
   expect tenant.close_period().recalls_by_cutoff == [1, 1, 0]
+}
+
+// Has a slow item, a pinned one, a cutoff, and a use in the open period.
+fn busy_tenant() -> Tenant<Text> {
+  var tenant = two_items()
+  tenant.close_period()
+  tenant.record_move("a")
+  tenant.record_access("b", hour(2))
+  tenant.pin("b", hour(3))
+  tenant
+}
+
+test "a tenant that's saved in the middle of a period reads back the same" {
+  tenant = busy_tenant()
+  expect bytes.try_decode<Tenant<Text>>(bytes.encode(tenant)) == tenant
+}
+
+test "damaged data is refused, or else gives a tenant that works and adds up" {
+  saved = bytes.encode(busy_tenant())
+  for position in 0..saved.size {
+    for bit in 0..8 {
+      var damaged = copy saved
+      damaged[position] ^= u8(1 << bit)
+      var tenant = bytes.try_decode<Tenant<Text>>(damaged) else continue
+      tenant.close_period()
+      _ = tenant.plan(hour(9))
+      expect tenant.total_bytes() == tenant.items.values().sum(item => item.bytes)
+    }
+  }
 }

@@ -1,6 +1,8 @@
 // A histogram of idle ages. Its buckets begin at the cutoffs, so what it says about each cutoff is
 // exact.
 
+import bytes { Bytes }
+
 // The cutoffs to choose from, shortest first.
 pub type Cutoffs = List<Duration>
   where are_cutoffs(it), "must be one or more positive durations, each longer than the last"
@@ -14,6 +16,8 @@ pub type Weight = Int where it >= 0
 // Bucket n holds the ages that reach exactly n of the cutoffs.
 pub type Histogram { pub readonly cutoffs: Cutoffs, buckets: List<Weight> }
   claim @buckets.size == @cutoffs.size + 1
+
+pub Histogram is Bytes
 
 pub fn Histogram.new(take cutoffs: Cutoffs) -> Histogram {
   claim result.cutoffs == old cutoffs

@@ -1,5 +1,6 @@
 // Chooses the cutoff, from the recalls that each one would have caused in recent periods.
 
+import bytes { Bytes }
 import ./histogram { Cutoffs, Histogram }
 
 pub type Count = Int where it >= 0
@@ -40,6 +41,8 @@ pub type Tuner {
   claim @ages_at_use.cutoffs == @policy.cutoffs
   claim every period in @recent { period.recalls_by_cutoff.size == @policy.cutoffs.size }
   claim @recent.size == min(@periods_closed, @policy.window)
+
+pub Tuner is Bytes
 
 pub fn Tuner.new(policy: Policy) -> Tuner {
   Tuner { policy, ages_at_use: Histogram.new(policy.cutoffs) }
