@@ -50,9 +50,13 @@ pub type Tenant<Id: Key + Owned + Copy> {
   // Fast and slow bytes add up to the tenant's exact total, which fits in an Int.
   claim @fast_bytes + @slow_bytes == @items.values().sum(item => item.bytes)
   claim @fast_bytes + @slow_bytes <= Int.max_value()
-  // The cutoff only changes when a period closes.
-  claim every pub method except [close_period] { @tuner.cutoff == old @tuner.cutoff }
-  // Nothing else adds to a period's counts, or loses any.
+  // The cutoff and the history only change when a period closes.
+  claim every pub method except [close_period] {
+    @tuner.cutoff == old @tuner.cutoff
+      and @tuner.recent == old @tuner.recent
+      and @tuner.periods_closed == old @tuner.periods_closed
+  }
+  // Until then, only accesses and recalls change the period's counts.
   claim every pub method except [close_period, record_recall] {
     @tuner.recalls == old @tuner.recalls
   }
