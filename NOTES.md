@@ -14,3 +14,15 @@
 5. The cutoff saves as much space as my limit allows: it would have kept the limit in recent periods, and no shorter one that's allowed would have.
 6. The recalls and the space that I'm shown for each cutoff are exact.
 7. A report that's refused changes nothing.
+
+## Other rules
+- An item that has been idle for exactly the cutoff is cold. A period with exactly the limit's recalls keeps the limit.
+- An item counts as fast, and is proposed again, until its move is reported.
+- The move of any fast item can be reported, even a pinned one or one that wasn't proposed.
+- A recall is also a use. If its access is reported too, with the same time, the two count once. A resize isn't a use.
+- An access that's dated before the item's last use changes nothing. So an item whose use is dated in the future isn't proposed until a cutoff after that date.
+- Pins don't nest, and don't reset an item's idle age or bring it back from slow storage.
+- A use of a pinned item counts only against the cutoffs that the item reached before it was pinned.
+- A cutoff's savings leave out pinned items, and include cold items that have already moved.
+- A new recall limit takes effect when the open period closes, and the whole window is then judged by it.
+- A tenant's total can't be more than 2^63 - 1 bytes. An item can be of 0 bytes.

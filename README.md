@@ -1,2 +1,80 @@
 # coldcutoff
-Tunes how long items must sit idle before moving to slower storage, saving as much space as a limit on costly recalls allows.
+Tunes how long items must sit idle before moving to slower storage, saving as much space as a limit on costly recalls allows. The items can be memory pages, files or rows. You report what happens to them, and the package says which to move. It reads no clock and touches no storage.
+
+## Using it
+Add this folder to your program with `stet add DIR storage/coldcutoff`. Keep one `Tenant` for each of your tenants.
+
+```stet
+import storage/coldcutoff { Policy, Tenant }
+
+fn main() {
+  policy = Policy { cutoffs: [1h, 6h, 24h], recall_limit: 0, warm_up: 1 }
+  var tenant = Tenant<Text>.new(policy)
+
+  start = Clock.now()
+  tenant.add("backup.tar", 9000, start)
+  tenant.add("notes.txt", 40, start)
+  tenant.record_access("notes.txt", start + 4h)  // A recall, had the cutoff been an hour.
+  tenant.close_period()                          // So the cutoff becomes six hours.
+
+  plan = tenant.plan(start + 8h)
+  for name in plan.moves {
+    Console.print("moving {name}")
+    tenant.record_move(name)
+  }
+
+  for other in plan.alternatives { Console.print("{other.cutoff / 1h}h saves {other.saved_bytes}") }
+  Console.print("fast {tenant.fast_bytes}, slow {tenant.slow_bytes}")
+}
+```
+```
+moving backup.tar
+1h saves 9040
+6h saves 9000
+24h saves 0
+fast 40, slow 9000
+```
+demo/main.stet runs two tenants for a month. Build it with `stet build demo/main.stet -o tmp/demo`.
+
+| Call | What it does |
+|-|-|
+| `add(id, bytes, last_used)`, `resize(id, bytes)`, `remove(id)` | Report items and their sizes. An id can be of any type that keys a Map. |
+| `record_access(id, at)` | Reports a use. The item stays in its tier. |
+| `record_move(id)`, `record_recall(id, at)` | Report that an item went to slow storage, or was fetched back. |
+| `pin(id, at)`, `unpin(id)` | Keep an item from being proposed, or release it. |
+| `close_period()` | Chooses the next cutoff, and returns the recalls that each cutoff would have caused. Call it at a steady interval, such as daily. |
+| `plan(now)` | Returns the items to move, and each cutoff's savings and recalls. |
+| `should_move(id, now)` | Checks one item again. Use it if items may be used or pinned while you carry out a plan. |
+| `set_recall_limit(limit)` | Changes the limit, and keeps the history. |
+| `cutoff()`, `policy()`, `recent_periods()`, `get(id)`, `item_count()`, `fast_bytes`, `slow_bytes`, `total_bytes()` | Read the state. |
+
+A report that can't be right, such as the recall of a fast item, fails with a `Refusal`. To keep a tenant across a restart, save `bytes.encode(tenant)`, and read it with `bytes.try_decode<Tenant<Text>>(saved)`.
+
+## How the cutoff is chosen
+Each use goes into a histogram, by how long its item had been idle. It would have been a recall under every cutoff up to that age, supposing that items move as soon as they reach the cutoff. When a period closes, the package takes the shortest cutoff that would have kept the limit in that period and in enough recent ones. If the reported recalls broke the limit, it leaves out those shorter than the cutoff in force. If none is left, there's no cutoff, and nothing is proposed.
+
+| Policy field | Default | Meaning |
+|-|-|-|
+| `cutoffs` | | The cutoffs to choose from, positive and rising. `Cutoffs.of(list)` checks a list from outside. |
+| `recall_limit` | | The most recalls that one period may have. |
+| `window` | 30 | How many periods count as recent. |
+| `percentile` | 100 | The percentage of them in which the cutoff has to have kept the limit. |
+| `warm_up` | 7 | How many periods have to close before there's a cutoff. |
+
+A pattern that hasn't been seen yet can still break the limit. So make `window` and `warm_up` cover your longest cycle, such as a monthly report, and give `add` an old item's real last use if you know it.
+
+Only `plan` looks at every item. Ten million items with Int ids and 255 cutoffs took 700 MB, 0.2 µs for an access and 0.4 s for a plan.
+
+## What's proved
+- A plan proposes exactly the fast, unpinned items that have been idle for the cutoff. So it never has a pinned item or a recently used one, whatever order the accesses were reported in.
+- A period that breaks the recall limit never shortens the cutoff, or sets one if there was none. If the cutoff in force would have broken the limit, it's given up for a longer one or for none.
+- Fast and slow bytes are each exact, and add up to the tenant's total.
+- A period's recalls for each cutoff, and a plan's savings for each, are exact.
+- The cutoff is the shortest that the rule above allows.
+- A valid report is accepted, and a refused one changes nothing.
+
+Each proof is checked for one type of id, either Int or Text. The code is the same for all of them.
+
+These are only tested: that a plan lists no item twice, that it shows the right latest and worst recalls, and that a saved tenant reads back. The tests also compare the whole package with a model that runs a separate storage under every cutoff.
+
+The ranges of sizes and of a policy's fields are checked at run time, so a negative size or an invalid policy panics. So are the package's own indexes and sums.
