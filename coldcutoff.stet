@@ -50,6 +50,8 @@ pub type Tenant<Id: Key + Owned + Copy> {
   // Fast and slow bytes add up to the tenant's exact total, which fits in an Int.
   claim @fast_bytes + @slow_bytes == @items.values().sum(item => item.bytes)
   claim @fast_bytes + @slow_bytes <= Int.max_value()
+  // The policy only changes when the caller sets a new limit.
+  claim every pub method except [set_recall_limit] { @tuner.policy == old @tuner.policy }
   // The cutoff and the history only change when a period closes.
   claim every pub method except [close_period] {
     @tuner.cutoff == old @tuner.cutoff
@@ -228,8 +230,35 @@ pub fn Tenant.record_recall(edit self, id: read Id, at: Moment) fails Refusal {
 // Ends the period that's open, and chooses the cutoff for the next. Call it at a steady interval,
 // even if nothing has happened, since the recall limit is for one period.
 pub fn Tenant.close_period(edit self) -> ignorable Period {
-  // A period that breaks the recall limit never shortens the cutoff, or sets one if there was none.
+  // The period holds exactly what was counted, and the next one starts from nothing.
   claim result.recalls == old @tuner.recalls
+  claim result.broke_limit == (result.recalls > @policy().recall_limit)
+  claim result.recalls_by_cutoff.size == @policy().cutoffs.size
+  claim every i, recalls in result.recalls_by_cutoff {
+    recalls == (old @tuner.ages_at_use).reaching(i)
+  }
+
+  claim has_counted_nothing(@tuner)
+
+  // Just that one period joins the history, and the oldest leaves only if the window is full.
+  spec history = (old self).recent_periods() + [result]
+  claim @recent_periods() == history[max(0, history.size - @policy().window)..]
+  claim @tuner.periods_closed == old @tuner.periods_closed + 1
+
+  // The new cutoff is one that's allowed, and no shorter one is.
+  claim if @cutoff() is some(chosen) {
+    any i, cutoff in @policy().cutoffs {
+      cutoff == chosen and @tuner.allows(i, result, (old self).cutoff())
+    }
+  }
+
+  claim every i, cutoff in @policy().cutoffs {
+    if @tuner.allows(i, result, (old self).cutoff()) {
+      @cutoff() is some(chosen) and chosen <= cutoff
+    }
+  }
+
+  // A period that breaks the recall limit never shortens the cutoff, or sets one if there was none.
   claim if result.recalls > @policy().recall_limit and @cutoff() is some(next) {
     (old self).cutoff() is some(previous) and next >= previous
   }
@@ -304,6 +333,12 @@ fn Tenant.has_room_for(self, growth: Int) -> Bool { @total_bytes().checked_add(g
 // Whether every item but this one is as it was.
 pub spec fn Tenant.differs_only_at(self, id: Id, before: Tenant<Id>) -> Bool {
   every other: Id { other == id or @get(other) == before.get(other) }
+}
+
+// Whether the open period has no recalls yet, either reported or under any cutoff.
+spec fn has_counted_nothing(tuner: Tuner) -> Bool {
+  tuner.recalls == 0
+    and every i in 0..tuner.policy.cutoffs.size { tuner.ages_at_use.reaching(i) == 0 }
 }
 
 // Whether a use of this item added one recall to each cutoff that would have moved it, and none to
