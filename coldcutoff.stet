@@ -50,12 +50,14 @@ pub type Tenant<Id: Key + Owned + Copy> {
   // Fast and slow bytes add up to the tenant's exact total, which fits in an Int.
   claim @fast_bytes + @slow_bytes == @items.values().sum(item => item.bytes)
   claim @fast_bytes + @slow_bytes <= Int.max_value()
+  // Only adding and removing items changes how many there are.
+  claim every pub method except [add, remove] { @item_count() == (old self).item_count() }
   // The policy only changes when the caller sets a new limit.
-  claim every pub method except [set_recall_limit] { @tuner.policy == old @tuner.policy }
+  claim every pub method except [set_recall_limit] { @policy() == (old self).policy() }
   // The cutoff and the history only change when a period closes.
   claim every pub method except [close_period] {
-    @tuner.cutoff == old @tuner.cutoff
-      and @tuner.recent == old @tuner.recent
+    @cutoff() == (old self).cutoff()
+      and @recent_periods() == (old self).recent_periods()
       and @tuner.periods_closed == old @tuner.periods_closed
   }
   // Until then, only accesses and recalls change the period's counts.
@@ -71,7 +73,8 @@ pub Tenant<Id: Bytes<For>> is Bytes
 
 pub fn Tenant.new(policy: Policy) -> Tenant<Id> {
   claim result.cutoff() is none and result.policy() == policy
-  claim every id: Id { result.get(id) is none }
+  claim result.item_count() == 0 and every id: Id { result.get(id) is none }
+  claim result.recent_periods().is_empty() and has_counted_nothing(result.tuner)
 
   Tenant { items: Map(), fast_bytes: 0, slow_bytes: 0, tuner: Tuner.new(policy) }
 }
@@ -106,6 +109,8 @@ pub fn Tenant.add(edit self, id: read Id, bytes: ByteCount, last_used: Moment) f
     identical(self, old self)
   }
 
+  claim @item_count() == (old self).item_count() + Int(succeeds)
+
   if @items.has(id) { fail :duplicate_item }
   if not @has_room_for(bytes) { fail :too_many_bytes }
   @items[id] = Item { bytes, tier: :fast, last_used }
@@ -135,6 +140,7 @@ pub fn Tenant.resize(edit self, id: read Id, bytes: ByteCount) fails Refusal {
 // Stops tracking an item and returns it, or returns none if there's no such item.
 pub fn Tenant.remove(edit self, id: read Id) -> ignorable Item? {
   claim result == (old self).get(id) and @get(id) is none and @differs_only_at(id, old self)
+  claim @item_count() == (old self).item_count() - Int(result is not none)
 
   item = try @items.swap_remove(id)
   match item.tier {
@@ -324,6 +330,7 @@ pub fn Tenant.should_move(self, id: read Id, now: Moment) -> Bool {
 // Changes the limit, for the period that's open and those after it.
 pub fn Tenant.set_recall_limit(edit self, limit: Count) {
   claim @policy() == Policy { ..(old self).policy(), recall_limit: limit }
+  claim identical(@items, old @items)
 
   @tuner.set_recall_limit(limit)
 }

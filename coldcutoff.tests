@@ -83,6 +83,23 @@ test "a use counts against each cutoff that its idle age reached, even across pe
   expect tenant.cutoff() is none
 }
 
+test "the recent periods are those in the window, oldest first" {
+  var tenant = Tenant<Text>.new(Policy { ..policy, window: 2 })
+  tenant.add("a", 100, hour(0))
+  tenant.record_move("a")
+  tenant.record_recall("a", hour(2))
+  expect tenant.recent_periods().is_empty()
+
+  busy = Period { recalls: 1, broke_limit: true, recalls_by_cutoff: [1, 1, 0] }
+  quiet = Period { recalls: 0, broke_limit: false, recalls_by_cutoff: [0, 0, 0] }
+  tenant.close_period()
+  expect tenant.recent_periods() == [busy]
+  tenant.close_period()
+  expect tenant.recent_periods() == [busy, quiet]
+  tenant.close_period()
+  expect tenant.recent_periods() == [quiet, quiet]
+}
+
 test "a recall counts once, whether its access is reported before it, after it or not at all" {
   var tenant = two_items()
   tenant.record_move("a")
