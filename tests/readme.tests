@@ -1,0 +1,86 @@
+// Checks the example, the defaults and the ranges that README.md gives, as a user would meet them.
+
+import coldcutoff { Policy, Tenant }
+import sim
+import tasks
+
+const policy = Policy { cutoffs: [1h, 6h, 24h], recall_limit: 0 }
+const start = Moment.epoch()
+
+test "the example moves the backup, and keeps the notes" {
+  var tenant = Tenant<Text>.new(Policy { ..policy, warm_up: 1 })
+  tenant.add("backup.tar", 9000, start)
+  tenant.add("notes.txt", 40, start)
+  tenant.record_access("notes.txt", start + 4h)
+  tenant.close_period()
+
+  plan = tenant.plan(start + 8h)
+  expect plan.cutoff == 6h and plan.moves == ["backup.tar"]
+  expect plan.alternatives.map(other => other.saved_bytes) == [9040, 9000, 0]
+  tenant.record_move("backup.tar")
+  expect (tenant.fast_bytes, tenant.slow_bytes) == (40, 9000)
+}
+
+test "the defaults are a window of 30, a percentile of 100 and a warm-up of 7" {
+  expect (policy.window, policy.percentile, policy.warm_up) == (30, 100, 7)
+}
+
+test "by default, the first cutoff comes with the seventh period" {
+  var tenant = Tenant<Text>.new(policy)
+  for _ in 0..7 {
+    expect tenant.cutoff() is none
+    tenant.close_period()
+  }
+
+  expect tenant.cutoff() == 1h
+}
+
+test "by default, a single busy period holds the cutoff for 30 periods" {
+  var tenant = Tenant<Text>.new(policy)
+  for _ in 0..30 { tenant.close_period() }
+  tenant.add("report", 1, start)
+  tenant.record_access("report", start + 6h)
+  for _ in 0..30 {
+    tenant.close_period()
+    expect tenant.cutoff() == 24h
+  }
+
+  tenant.close_period()
+  expect tenant.cutoff() == 1h
+}
+
+type Setting = recall_limit | window | percentile | warm_up | new_limit | size | new_size
+
+// Passes one number to the package, and lets a panic come back as a failure.
+fn pass(setting: Setting, value: Int) {
+  tasks.isolated(() => {
+    var tenant = Tenant<Text>.new(policy)
+    tenant.add("a", 1, start)
+    match setting {
+      :recall_limit => _ = Policy { ..policy, recall_limit: value }
+      :window => _ = Policy { ..policy, window: value }
+      :percentile => _ = Policy { ..policy, percentile: value }
+      :warm_up => _ = Policy { ..policy, warm_up: value }
+      :new_limit => tenant.set_recall_limit(value)
+      :size => tenant.add("b", value, start)
+      :new_size => tenant.resize("a", value)
+    }
+  })
+}
+
+test "a number can reach the end of its range, and panics beyond it" {
+  sim.allow_panics(1)
+  (setting, valid, invalid) = each(
+    (Setting.recall_limit, 0, -1),
+    (Setting.window, 1, 0),
+    (Setting.percentile, 1, 0),
+    (Setting.percentile, 100, 101),
+    (Setting.warm_up, 1, 0),
+    (Setting.new_limit, 0, -1),
+    (Setting.size, 0, -1),
+    (Setting.new_size, 0, -1),
+  )
+
+  expect pass(setting, valid) succeeds
+  expect pass(setting, invalid) fails tasks.StopReport { reason: :panic, .. }
+}
