@@ -109,6 +109,10 @@ pub fn Tenant.add(edit self, id: read Id, bytes: ByteCount, last_used: Moment) f
     identical(self, old self)
   }
 
+  claim if fails {
+    if (old self).get(id) is none { fails :too_many_bytes } else { fails :duplicate_item }
+  }
+
   claim @item_count() == (old self).item_count() + Int(succeeds)
 
   if @items.has(id) { fail :duplicate_item }
@@ -125,6 +129,10 @@ pub fn Tenant.resize(edit self, id: read Id, bytes: ByteCount) fails Refusal {
     succeeds and @get(id) == Item { ..was, bytes } and @differs_only_at(id, old self)
   } else {
     fails and identical(self, old self)
+  }
+
+  claim if fails {
+    if (old self).get(id) is none { fails :unknown_item } else { fails :too_many_bytes }
   }
 
   item = @get(id) else fail :unknown_item
@@ -159,7 +167,7 @@ pub fn Tenant.pin(edit self, id: read Id, at: Moment) fails Refusal {
       and @get(id) == Item { ..was, pinned_since: was.pinned_since else at }
       and @differs_only_at(id, old self)
   } else {
-    fails and identical(self, old self)
+    fails :unknown_item and identical(self, old self)
   }
 
   edit item = @items.get(id) else fail :unknown_item
@@ -170,7 +178,7 @@ pub fn Tenant.unpin(edit self, id: read Id) fails Refusal {
   claim if (old self).get(id) is some(was) {
     succeeds and @get(id) == Item { ..was, pinned_since: none } and @differs_only_at(id, old self)
   } else {
-    fails and identical(self, old self)
+    fails :unknown_item and identical(self, old self)
   }
 
   edit item = @items.get(id) else fail :unknown_item
@@ -184,6 +192,10 @@ pub fn Tenant.record_move(edit self, id: read Id) fails Refusal {
     succeeds and @get(id) == Item { ..was, tier: :slow } and @differs_only_at(id, old self)
   } else {
     fails and identical(self, old self)
+  }
+
+  claim if fails {
+    if (old self).get(id) is none { fails :unknown_item } else { fails :already_slow }
   }
 
   edit item = @items.get(id) else fail :unknown_item
@@ -200,7 +212,7 @@ pub fn Tenant.record_access(edit self, id: read Id, at: Moment) fails Refusal {
       and @get(id) == Item { ..was, last_used: max(was.last_used, at) }
       and @differs_only_at(id, old self)
   } else {
-    fails and identical(self, old self)
+    fails :unknown_item and identical(self, old self)
   }
 
   claim if (old self).get(id) is some(was) { counted_use(old @tuner, @tuner, was, at) }
@@ -218,6 +230,10 @@ pub fn Tenant.record_recall(edit self, id: read Id, at: Moment) fails Refusal {
       and @differs_only_at(id, old self)
   } else {
     fails and identical(self, old self)
+  }
+
+  claim if fails {
+    if (old self).get(id) is none { fails :unknown_item } else { fails :already_fast }
   }
 
   claim if succeeds and (old self).get(id) is some(was) {

@@ -48,6 +48,16 @@ test "a refused report says why, and changes nothing" {
   expect tenant == before
 }
 
+fn message(refusal: Refusal) -> Text { "{refusal}" }
+
+test message {
+  :unknown_item   => "the tenant has no item with that id"
+  :duplicate_item => "the tenant already has an item with that id"
+  :already_slow   => "the item is already in slow storage"
+  :already_fast   => "the item is already in fast storage"
+  :too_many_bytes => "the tenant's total would be more than 9223372036854775807 bytes"
+}
+
 test "the total can reach the largest Int, but not pass it" {
   var tenant = two_items()
   tenant.add("c", Int.max_value() - 120, hour(0))
