@@ -1,4 +1,5 @@
 import bytes
+import codec
 
 const policy = Policy { cutoffs: [1h, 2h, 4h], recall_limit: 0, window: 1, warm_up: 1 }
 
@@ -221,6 +222,35 @@ fn busy_tenant() -> Tenant<Text> {
 test "a tenant that's saved in the middle of a period reads back the same" {
   tenant = busy_tenant()
   expect bytes.try_decode<Tenant<Text>>(bytes.encode(tenant)) == tenant
+}
+
+// No field has its default, so none can be lost unnoticed.
+fn seasoned_tenant() -> Tenant<Text> {
+  var tenant = Tenant<Text>.new(Policy { ..policy, recall_limit: 2, window: 3, percentile: 50 })
+  tenant.add("a", 100, hour(0))
+  tenant.add("b", 20, hour(0))
+  for n in 1..=3 {
+    tenant.record_move("a")
+    tenant.record_recall("a", hour(n))
+    if n == 2 { tenant.close_period() }
+  }
+
+  tenant.record_move("a")
+  tenant.pin("b", hour(3))
+  tenant
+}
+
+// The record in saved/ has neither Tenant nor Item, so this is what notices a change to their
+// layout. Users hold bytes like these, so don't write them afresh to make the test pass.
+test "a tenant that the first version saved still reads back" {
+  hex = concat([
+    "84f609e34c6951d65264416184b5b517b9a9e258e918641c00ecba8302e0c02d2f416284b5b517b9a9e258e9",
+    "14001c00ecba8302c03b001864860b04bf348654c484429a7de2a103c48410d20ee202004302000085af16fb",
+    "7f08a968ba69ea03021832eb0300a493d600000000004827ad0100000000904e5a030000000182c50268ba44",
+    "00010000eb0300a493d600000000004827ad0100000000904e5a03000000011b00a493d60114",
+  ])
+
+  expect bytes.try_decode<Tenant<Text>>(try codec.from_hex(hex)) == seasoned_tenant()
 }
 
 test "damaged data is refused, or else gives a tenant that works and adds up" {

@@ -1,5 +1,6 @@
 // Laws about many calls in a row. This file is only here for its proofs, and users can't import it.
 
+import bytes
 import ./coldcutoff { ByteCount, Count, Tenant }
 
 pub type Report =
@@ -16,8 +17,8 @@ pub type Report =
 
 fn apply(edit tenant: Tenant<Text>, report: Report) {
   match report {
-    :add(id, bytes, last_used) => tenant.add(id, bytes, last_used)
-    :resize(id, bytes) => tenant.resize(id, bytes)
+    :add(id, size, last_used) => tenant.add(id, size, last_used)
+    :resize(id, size) => tenant.resize(id, size)
     :remove(id) => tenant.remove(id)
     :pin(id, at) => tenant.pin(id, at)
     :unpin(id) => tenant.unpin(id)
@@ -72,4 +73,9 @@ pub fn moves_after_access(
   }
 
   tenant.plan(now).moves
+}
+
+pub proof fn reads_back(tenant: Tenant<Text>) {
+  // A restart loses nothing, whenever the tenant was saved.
+  claim bytes.try_decode<Tenant<Text>>(bytes.encode(tenant)) == tenant
 }
