@@ -91,7 +91,11 @@ pub fn Tenant.total_bytes(self) -> Int {
 
 // How long an item has to be idle to be proposed. This is none, and nothing is proposed, during the
 // warm-up and whenever no cutoff is cautious enough.
-pub fn Tenant.cutoff(self) -> Duration? { @tuner.cutoff }
+pub fn Tenant.cutoff(self) -> Duration? {
+  claim if result is some(cutoff) { @policy().cutoffs.has(cutoff) and cutoff > 0s }
+
+  @tuner.cutoff
+}
 
 pub fn Tenant.policy(self) -> read Policy { @tuner.policy }
 
@@ -310,6 +314,9 @@ pub fn Tenant.plan(self, now: Moment) -> Plan<Id> {
   claim every id in result.moves {
     @get(id) is some(item) and @cutoff() is some(cutoff) and now - item.last_used >= cutoff
   }
+
+  // Whatever the cutoff is, an item that's in use at this moment is never proposed.
+  claim every id in result.moves { @get(id) is some(item) and item.last_used < now }
 
   // The items that should move are proposed, and no others.
   claim every id: Id { result.moves.has(id) == @should_move(id, now) }

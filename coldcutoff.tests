@@ -254,15 +254,32 @@ test "a tenant that the first version saved still reads back" {
 }
 
 test "damaged data is refused, or else gives a tenant that works and adds up" {
-  saved = bytes.encode(busy_tenant())
+  saved = bytes.encode(each(busy_tenant(), seasoned_tenant()))
   for position in 0..saved.size {
     for bit in 0..8 {
       var damaged = copy saved
       damaged[position] ^= u8(1 << bit)
       var tenant = bytes.try_decode<Tenant<Text>>(damaged) else continue
+
+      // Closing a period replaces the cutoff, so the one that was read is checked first.
+      expect_sound(tenant)
       tenant.close_period()
-      _ = tenant.plan(hour(9))
-      expect tenant.total_bytes() == tenant.items.values().sum(item => item.bytes)
+      expect_sound(tenant)
     }
   }
+}
+
+fn expect_sound(tenant: Tenant<Text>) {
+  expect tenant.total_bytes() == tenant.items.values().sum(item => item.bytes)
+  if tenant.plan(hour(9)).cutoff is some(cutoff) {
+    expect tenant.policy().cutoffs.has(cutoff)
+    expect tenant.tuner.periods_closed >= tenant.policy().warm_up
+  }
+
+  for period in tenant.recent_periods() {
+    expect period.recalls >= 0 and period.recalls_by_cutoff.all(recalls => recalls >= 0)
+    expect period.recalls_by_cutoff.reversed().is_sorted()
+  }
+
+  for id, item in tenant.items { expect not tenant.plan(item.last_used).moves.has(id) }
 }

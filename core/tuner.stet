@@ -41,6 +41,17 @@ pub type Tuner {
   claim @ages_at_use.cutoffs == @policy.cutoffs
   claim every period in @recent { period.recalls_by_cutoff.size == @policy.cutoffs.size }
   claim @recent.size == min(@periods_closed, @policy.window)
+  // The cutoff in force is one of the policy's, and there's none during the warm-up. Saved data is
+  // tested against these claims, so damage can't bring in any other cutoff.
+  claim if @cutoff is some(cutoff) {
+    @policy.cutoffs.has(cutoff) and @periods_closed >= @policy.warm_up
+  }
+  // No count is negative, and a longer cutoff never has more recalls than a shorter one.
+  claim every period in @recent {
+    period.recalls >= 0 and every i, recalls in period.recalls_by_cutoff {
+      recalls >= 0 and (i == 0 or recalls <= period.recalls_by_cutoff[i - 1])
+    }
+  }
 
 pub Tuner is Bytes
 
