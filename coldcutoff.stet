@@ -297,6 +297,24 @@ pub fn Tenant.close_period(edit self) -> ignorable Period {
     }
   }
 
+  // These two don't go through `allows`, in case that's wrong. The new cutoff would have kept the
+  // limit in this period, and at a percentile of 100, in every recent one.
+  claim if @cutoff() is some(chosen) {
+    any i, cutoff in @policy().cutoffs {
+      cutoff == chosen
+        and result.recalls_by_cutoff[i] <= @policy().recall_limit
+        and (@policy().percentile < 100 or @always_kept_limit(i))
+    }
+  }
+
+  // And no space is wasted. If the warm-up is over and the limit wasn't broken, a cutoff that
+  // always kept it is never passed over for a longer one, or for none.
+  claim if @tuner.periods_closed >= @policy().warm_up and not result.broke_limit {
+    every i, cutoff in @policy().cutoffs {
+      if @always_kept_limit(i) { @cutoff() is some(chosen) and chosen <= cutoff }
+    }
+  }
+
   claim identical(@items, old @items)
 
   @tuner.close_period()
@@ -363,6 +381,13 @@ fn Tenant.has_room_for(self, growth: Int) -> Bool { @total_bytes().checked_add(g
 // Whether every item but this one is as it was.
 pub spec fn Tenant.differs_only_at(self, id: Id, before: Tenant<Id>) -> Bool {
   every other: Id { other == id or @get(other) == before.get(other) }
+}
+
+// Whether the cutoff at this position would have kept the limit in every recent period.
+spec fn Tenant.always_kept_limit(self, position: Int) -> Bool {
+  require 0 <= position < @policy().cutoffs.size
+
+  every period in @recent_periods() { period.recalls_by_cutoff[position] <= @policy().recall_limit }
 }
 
 // Whether the open period has no recalls yet, either reported or under any cutoff.
