@@ -336,8 +336,11 @@ pub fn Tenant.plan(self, now: Moment) -> Plan<Id> {
   // Whatever the cutoff is, an item that's in use at this moment is never proposed.
   claim every id in result.moves { @get(id) is some(item) and item.last_used < now }
 
-  // The items that should move are proposed, and no others.
+  // The items that should move are proposed, once each, and no others.
   claim every id: Id { result.moves.has(id) == @should_move(id, now) }
+  claim every i, id in result.moves {
+    every earlier in 0..i { result.moves[earlier] != id }
+  }
 
   // Each cutoff's savings are exact.
   claim result.alternatives.size == @policy().cutoffs.size
@@ -346,6 +349,18 @@ pub fn Tenant.plan(self, now: Moment) -> Plan<Id> {
       and other.saved_bytes == @items.values().sum(item => cold_bytes(item, other.cutoff, now))
       and other.bytes_to_move == @items.values()
         .sum(item => if item.tier is :fast { cold_bytes(item, other.cutoff, now) } else { 0 })
+  }
+
+  // So are its recalls in the latest period and in the worst recent one.
+  claim every i, other in result.alternatives {
+    if @recent_periods().last() is some(latest) {
+      other.latest_recalls == latest.recalls_by_cutoff[i]
+        and other.worst_recalls is some(worst)
+        and @recent_periods().any(period => period.recalls_by_cutoff[i] == worst)
+        and @recent_periods().all(period => period.recalls_by_cutoff[i] <= worst)
+    } else {
+      other.latest_recalls is none and other.worst_recalls is none
+    }
   }
 
   Plan {
