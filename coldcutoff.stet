@@ -7,7 +7,7 @@
 pub module
 
 import bytes { Bytes }
-import ./core/histogram
+import ./core/histogram { Histogram }
 import ./core/item as items
 import ./core/plan as planning
 import ./core/tuner as tuning { Tuner }
@@ -72,6 +72,7 @@ pub type Tenant<Id: Key + Owned + Copy> {
 pub Tenant<Id: Bytes<For>> is Bytes
 
 pub fn Tenant.new(policy: Policy) -> Tenant<Id> {
+  claim never panics
   claim result.cutoff() is none and result.policy() == policy
   claim result.item_count() == 0 and every id: Id { result.get(id) is none }
   claim result.recent_periods().is_empty() and has_counted_nothing(result.tuner)
@@ -105,6 +106,7 @@ pub fn Tenant.recent_periods(self) -> [Period] { @tuner.recent }
 // Starts tracking an item that's in fast storage. For an item that's older than the Tenant, give
 // the time that it was really last used, if you know it.
 pub fn Tenant.add(edit self, id: read Id, bytes: ByteCount, last_used: Moment) fails Refusal {
+  claim never panics
   claim succeeds
     == ((old self).get(id) is none and (old self).total_bytes() + bytes <= Int.max_value())
   claim if succeeds {
@@ -128,6 +130,7 @@ pub fn Tenant.add(edit self, id: read Id, bytes: ByteCount, last_used: Moment) f
 // Changes an item's size, in whichever tier it's in. This isn't a use, so report a write as an
 // access too.
 pub fn Tenant.resize(edit self, id: read Id, bytes: ByteCount) fails Refusal {
+  claim never panics
   claim if (old self).get(id) is some(was)
       and (old self).total_bytes() - was.bytes + bytes <= Int.max_value() {
     succeeds and @get(id) == Item { ..was, bytes } and @differs_only_at(id, old self)
@@ -151,6 +154,7 @@ pub fn Tenant.resize(edit self, id: read Id, bytes: ByteCount) fails Refusal {
 
 // Stops tracking an item and returns it, or returns none if there's no such item.
 pub fn Tenant.remove(edit self, id: read Id) -> ignorable Item? {
+  claim never panics
   claim result == (old self).get(id) and @get(id) is none and @differs_only_at(id, old self)
   claim @item_count() == (old self).item_count() - Int(result is not none)
 
@@ -166,6 +170,7 @@ pub fn Tenant.remove(edit self, id: read Id) -> ignorable Item? {
 // Keeps an item from being proposed until it's unpinned. Pins don't nest, and a slow item stays
 // slow until it's recalled.
 pub fn Tenant.pin(edit self, id: read Id, at: Moment) fails Refusal {
+  claim never panics
   claim if (old self).get(id) is some(was) {
     succeeds
       and @get(id) == Item { ..was, pinned_since: was.pinned_since else at }
@@ -179,6 +184,7 @@ pub fn Tenant.pin(edit self, id: read Id, at: Moment) fails Refusal {
 }
 
 pub fn Tenant.unpin(edit self, id: read Id) fails Refusal {
+  claim never panics
   claim if (old self).get(id) is some(was) {
     succeeds and @get(id) == Item { ..was, pinned_since: none } and @differs_only_at(id, old self)
   } else {
@@ -192,6 +198,7 @@ pub fn Tenant.unpin(edit self, id: read Id) fails Refusal {
 // Reports that an item has moved to slow storage. It needn't have been proposed, since the counts
 // have to follow where the bytes really are.
 pub fn Tenant.record_move(edit self, id: read Id) fails Refusal {
+  claim never panics
   claim if (old self).get(id) is some(was) and was.tier is :fast {
     succeeds and @get(id) == Item { ..was, tier: :slow } and @differs_only_at(id, old self)
   } else {
@@ -211,6 +218,9 @@ pub fn Tenant.record_move(edit self, id: read Id) fails Refusal {
 
 // Reports that an item was used. It stays in the tier that it's in.
 pub fn Tenant.record_access(edit self, id: read Id, at: Moment) fails Refusal {
+  // The functions that are let off, here and below, add to counts that have no upper limit.
+  claim never panics except [Histogram.add]
+
   claim if (old self).get(id) is some(was) {
     succeeds
       and @get(id) == Item { ..was, last_used: max(was.last_used, at) }
@@ -228,6 +238,7 @@ pub fn Tenant.record_access(edit self, id: read Id, at: Moment) fails Refusal {
 // Reports that an item was fetched back to fast storage. That's a use of it too, or it would be
 // proposed again at once.
 pub fn Tenant.record_recall(edit self, id: read Id, at: Moment) fails Refusal {
+  claim never panics except [Histogram.add, Tuner.count_recall]
   claim if (old self).get(id) is some(was) and was.tier is :slow {
     succeeds
       and @get(id) == Item { ..was, tier: :fast, last_used: max(was.last_used, at) }
@@ -256,6 +267,8 @@ pub fn Tenant.record_recall(edit self, id: read Id, at: Moment) fails Refusal {
 // Ends the period that's open, and chooses the cutoff for the next. Call it at a steady interval,
 // even if nothing has happened, since the recall limit is for one period.
 pub fn Tenant.close_period(edit self) -> ignorable Period {
+  claim never panics except [Histogram.totals, Tuner.close_period]
+
   // The period holds exactly what was counted, and the next one starts from nothing.
   claim result.recalls == old @tuner.recalls
   claim result.broke_limit == (result.recalls > @policy().recall_limit)
@@ -323,6 +336,7 @@ pub fn Tenant.close_period(edit self) -> ignorable Period {
 // Returns the items to move, and what each cutoff would save. It looks at every item. An item
 // counts as fast, and is proposed again, until its move is reported.
 pub fn Tenant.plan(self, now: Moment) -> Plan<Id> {
+  claim never panics
   claim result.cutoff == @cutoff()
 
   // A pinned item is never proposed.
@@ -373,6 +387,7 @@ pub fn Tenant.plan(self, now: Moment) -> Plan<Id> {
 // Whether a plan made now would propose this item. If a plan takes a while to carry out, ask this
 // just before each move.
 pub fn Tenant.should_move(self, id: read Id, now: Moment) -> Bool {
+  claim never panics
   claim result
     == (@get(id) is some(item)
       and @cutoff() is some(cutoff)
@@ -385,6 +400,7 @@ pub fn Tenant.should_move(self, id: read Id, now: Moment) -> Bool {
 
 // Changes the limit, for the period that's open and those after it.
 pub fn Tenant.set_recall_limit(edit self, limit: Count) {
+  claim never panics
   claim @policy() == Policy { ..(old self).policy(), recall_limit: limit }
   claim identical(@items, old @items)
 

@@ -62,3 +62,5 @@ pub spec fn Histogram.reaching(self, position: Int) -> Int {
 
   @buckets[position + 1..].sum()
 }
+
+pub spec fn Histogram.total_weight(self) -> Int { @buckets.sum() }

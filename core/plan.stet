@@ -38,9 +38,16 @@ pub fn moves<Id: Key + Owned + Copy>(
 }
 
 pub fn alternatives<Id: Key>(items: Map<Id, Item>, tuner: Tuner, now: Moment) -> List<Alternative> {
+  proved require items.values().sum(item => item.bytes) <= Int.max_value()
+
   cutoffs = tuner.policy.cutoffs
   var all_ages = Histogram.new(cutoffs), fast_ages = Histogram.new(cutoffs)
   for _, item in items {
+    // No sum overflows, since each histogram only ever holds a part of the tenant's total.
+    invariant max(all_ages.total_weight(), fast_ages.total_weight())
+        + _rest.entry_list().sum(entry => entry.value.bytes)
+      <= Int.max_value()
+
     if item.is_pinned() { continue }
     all_ages.add(item.idle_age(now), item.bytes)
     if item.tier is :fast { fast_ages.add(item.idle_age(now), item.bytes) }

@@ -104,6 +104,8 @@ pub fn Tuner.close_period(edit self) -> Period {
 }
 
 fn Tuner.next_cutoff(self, latest: Period) -> Duration? {
+  proved require latest.recalls_by_cutoff.size == @policy.cutoffs.size
+
   if @periods_closed < @policy.warm_up { return none }
 
   // Recalls can break the limit while the histogram looks fine, as when they're of items that moved
@@ -118,6 +120,8 @@ fn Tuner.next_cutoff(self, latest: Period) -> Duration? {
 
 // The latest period is never let off as an outlier, since it may be the start of a new pattern.
 fn Tuner.is_cautious(self, position: Int, latest: Period) -> Bool {
+  proved require 0 <= position < @policy.cutoffs.size and position < latest.recalls_by_cutoff.size
+
   limit = @policy.recall_limit
   if latest.recalls_by_cutoff[position] > limit { return false }
   kept = @recent.count(period => period.recalls_by_cutoff[position] <= limit)
