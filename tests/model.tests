@@ -135,6 +135,11 @@ fn expect_agreement(tenant: Tenant<Int>, model: Model) {
   fast = model.entries.filter(entry => not entry.is_slow)
   expect tenant.fast_bytes == fast.sum(entry => entry.bytes)
   expect tenant.fast_bytes + tenant.slow_bytes == model.entries.sum(entry => entry.bytes)
+  expect tenant.item_count() == model.entries.size and tenant.policy() == model.policy
+  for position, cutoff in cutoffs {
+    expect tenant.recent_periods().map(period => period.recalls_by_cutoff[position])
+      == model.recent_recalls(cutoff)
+  }
 
   plan = tenant.plan(hour(model.now))
   due = fast.filter(entry => model.cutoff is some(cutoff) and entry.is_cold(cutoff, model.now))
@@ -169,6 +174,32 @@ test "a tenant agrees with a storage that's run under every cutoff" (seed: u32) 
     }
 
     model.move_under_each_cutoff()
+    expect_agreement(tenant, model)
+  }
+}
+
+test "it still agrees over a long window, through busy and quiet stretches" (seed: u32) {
+  var rng = random.new(seed)
+  policy = Policy {
+    cutoffs: cutoffs.map(hours => hours * 1h),
+    recall_limit: rng.below(4),
+    window: rng.between(7, 120),
+    percentile: rng.between(80, 100),
+    warm_up: rng.between(1, 120),
+  }
+
+  var tenant = Tenant<Int>.new(policy), model = Model { policy }, reports_per_period = 0
+  for _ in 0..160 {
+    if rng.below(10) == 0 { reports_per_period = rng.below(3) * 4 }
+    for _ in 0..reports_per_period {
+      report(edit tenant, edit model, edit rng)
+      model.move_under_each_cutoff()
+    }
+
+    model.now += rng.between(1, 3)
+    model.move_under_each_cutoff()
+    tenant.close_period()
+    model.close_period()
     expect_agreement(tenant, model)
   }
 }
