@@ -9,7 +9,7 @@ pub module
 import bytes { Bytes }
 import ./core/histogram { Histogram }
 import ./core/item as items
-import ./core/plan as planning
+import ./core/plan as planning { cold_bytes, due_bytes }
 import ./core/tuner as tuning { Tuner }
 
 pub type Alternative = planning.Alternative
@@ -361,8 +361,7 @@ pub fn Tenant.plan(self, now: Moment) -> Plan<Id> {
   claim every i, other in result.alternatives {
     other.cutoff == @policy().cutoffs[i]
       and other.saved_bytes == @items.values().sum(item => cold_bytes(item, other.cutoff, now))
-      and other.bytes_to_move == @items.values()
-        .sum(item => if item.tier is :fast { cold_bytes(item, other.cutoff, now) } else { 0 })
+      and other.bytes_to_move == @items.values().sum(item => due_bytes(item, other.cutoff, now))
   }
 
   // So are its recalls in the latest period and in the worst recent one.
@@ -436,9 +435,4 @@ spec fn counted_use(before: Tuner, after: Tuner, item: Item, at: Moment) -> Bool
       and if item.pinned_since is some(pinned) { pinned - item.last_used >= cutoff }
     after.ages_at_use.reaching(i) == before.ages_at_use.reaching(i) + Int(had_moved)
   }
-}
-
-// What an item adds to a cutoff's savings.
-spec fn cold_bytes(item: Item, cutoff: Duration, now: Moment) -> Int {
-  if item.pinned_since is none and now - item.last_used >= cutoff { item.bytes } else { 0 }
 }

@@ -48,6 +48,18 @@ pub fn alternatives<Id: Key>(items: Map<Id, Item>, tuner: Tuner, now: Moment) ->
         + _rest.entry_list().sum(entry => entry.value.bytes)
       <= Int.max_value()
 
+    // Each cutoff's savings so far, with those of the items to come, make up its whole savings.
+    invariant every i, cutoff in cutoffs {
+      all_ages.reaching(i) + _rest.entry_list().sum(entry => cold_bytes(entry.value, cutoff, now))
+        == items.values().sum(other => cold_bytes(other, cutoff, now))
+    }
+
+    // The same goes for the part that's still in fast storage.
+    invariant every i, cutoff in cutoffs {
+      fast_ages.reaching(i) + _rest.entry_list().sum(entry => due_bytes(entry.value, cutoff, now))
+        == items.values().sum(other => due_bytes(other, cutoff, now))
+    }
+
     if item.is_pinned() { continue }
     all_ages.add(item.idle_age(now), item.bytes)
     if item.tier is :fast { fast_ages.add(item.idle_age(now), item.bytes) }
@@ -65,4 +77,14 @@ pub fn alternatives<Id: Key>(items: Map<Id, Item>, tuner: Tuner, now: Moment) ->
       worst_recalls: recalls.max(),
     }
   })
+}
+
+// What an item adds to a cutoff's savings.
+pub spec fn cold_bytes(item: Item, cutoff: Duration, now: Moment) -> Int {
+  if item.pinned_since is none and now - item.last_used >= cutoff { item.bytes } else { 0 }
+}
+
+// The part of that which has yet to move.
+pub spec fn due_bytes(item: Item, cutoff: Duration, now: Moment) -> Int {
+  if item.tier is :fast { cold_bytes(item, cutoff, now) } else { 0 }
 }
