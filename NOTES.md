@@ -5,6 +5,7 @@
 - **What is "every possible cutoff"?** We take it to be a list that the caller gives, of any length. Those are also the edges of the histograms' buckets, so no count is an estimate.
 - **How cautious is "cautious"?** By default, the cutoff has to have kept the limit in every recent period. The caller can ask for a smaller share of them, but the latest period always counts.
 - **Is an access to a slow item a recall?** Not by itself, since some storage can be read in place. The spec lists accesses and recalls apart, so an item is slow until its recall is reported.
+- **Can one item's accesses be reported out of order?** They're accepted, and can't get a recently used item proposed. But only the last use is kept, so the recalls can then be off either way: uses at hours 0, 9 and 4 count as one gap of 9 hours, and not as gaps of 4 and 5.
 
 ## Rules that must always hold
 1. An item that I've pinned is never proposed.
@@ -12,8 +13,10 @@
 3. A period that breaks my recall limit never shortens the cutoff.
 4. My fast and slow bytes always add up to the exact total of my items.
 5. The cutoff saves as much space as my limit allows: it would have kept the limit in recent periods, and no shorter one that's allowed would have.
-6. The recalls and the space that I'm shown for each cutoff are exact.
+6. The recalls and the space that I'm shown for each cutoff are exact. The open question on order says how a late access counts.
 7. A report that's refused changes nothing.
+8. The cutoff in force is one of my policy's, and there's none during the warm-up, even if my tenant was read from damaged data.
+9. A tenant that I've saved reads back the same, in this version or a later one.
 
 ## Other rules
 - An item that has been idle for exactly the cutoff is cold. A period with exactly the limit's recalls keeps the limit.

@@ -66,15 +66,25 @@ A pattern that hasn't been seen yet can still break the limit. So make `window` 
 Only `plan` looks at every item. Ten million items with Int ids and 255 cutoffs took 700 MB, 0.2 µs for an access and 0.4 s for a plan.
 
 ## What's proved
-- A plan proposes exactly the fast, unpinned items that have been idle for the cutoff. So it never has a pinned item or a recently used one, whatever order the accesses were reported in.
+These are proved of the calls that you make on a `Tenant`.
+- A plan proposes exactly the fast, unpinned items that have been idle for the cutoff, once each. So it never has a pinned item or a recently used one, whatever order the accesses were reported in.
 - A period that breaks the recall limit never shortens the cutoff, or sets one if there was none. If the cutoff in force would have broken the limit, it's given up for a longer one or for none.
 - Fast and slow bytes are each exact, and add up to the tenant's total.
-- A period's recalls for each cutoff, and a plan's savings for each, are exact.
-- The cutoff is the shortest that the rule above allows.
-- A valid report is accepted, and a refused one changes nothing.
+- Each use counts once against every cutoff that its item had reached, and against no other. Closing a period returns exactly those counts and the reported recalls, and adds just that period to `recent_periods()`.
+- Closing a period sets the shortest cutoff that the rule above allows, and nothing else changes the cutoff. It's always one of the policy's, and there's none during the warm-up.
+- A plan shows each cutoff's exact savings, and its recalls in the latest period and the worst recent one.
+- A valid report is accepted, and changes no other item. A refused one gives the right reason, and changes nothing. Only `set_recall_limit` changes the policy.
+- A saved tenant reads back the same.
+- Adding, resizing, removing, pinning, unpinning, reporting a move and planning never panic, if their sizes aren't negative.
 
-Each proof is checked for one type of id, either Int or Text. The code is the same for all of them.
+### Where the proofs stop
+- They're about what you report. An access that arrives after a later one of the same item counts against no cutoff, so report each item's uses in order if you want the true recalls.
+- Each is checked with Int ids, Text ids or both. The code is the same for every type.
+- They suppose that memory doesn't run out.
 
-These are only tested: that a plan lists no item twice, that it shows the right latest and worst recalls, and that a saved tenant reads back. The tests also compare the whole package with a model that runs a separate storage under every cutoff.
+### Only tested
+The defaults, the ranges of a policy's fields, the text of each refusal, the example's results, the demo, and that a tenant saved by the first version still reads back. The tests also compare the whole package with a model that runs a separate storage under every cutoff, with windows of up to 120 periods.
 
-The ranges of sizes and of a policy's fields are checked at run time, so a negative size or an invalid policy panics. So are the package's own indexes and sums.
+### Checked at run time
+- A negative size or an invalid policy panics. So does a count of uses, recalls or periods that passes 2^63 - 1.
+- `bytes.try_decode` returns none for a tenant whose bytes don't add up, whose cutoff isn't one of its policy's or comes before the warm-up is over, or whose history has a negative count or more recalls for a longer cutoff. There's no checksum, so other damage can get through, such as a changed last use. Add one if your storage may damage data.
