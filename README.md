@@ -68,6 +68,7 @@ Only `plan` looks at every item. Ten million items with Int ids and 255 cutoffs 
 ## What's proved
 These are proved of the calls that you make on a `Tenant`.
 - A plan proposes exactly the fast, unpinned items that have been idle for the cutoff, once each. So it never has a pinned item or a recently used one, whatever order the accesses were reported in.
+- A pin lasts until its item is unpinned or removed, and no call turns back an item's last use.
 - A period that breaks the recall limit never shortens the cutoff, or sets one if there was none. If the cutoff in force would have broken the limit, it's given up for a longer one or for none.
 - Fast and slow bytes are each exact, and add up to the tenant's total.
 - Each use counts once against every cutoff that its item had reached, and against no other. Closing a period returns exactly those counts and the reported recalls, and adds just that period to `recent_periods()`.

@@ -52,6 +52,10 @@ pub type Tenant<Id: Key + Owned + Copy> {
   claim @fast_bytes + @slow_bytes <= Int.max_value()
   // Only adding and removing items changes how many there are.
   claim every pub method except [add, remove] { @item_count() == (old self).item_count() }
+  // A pin lasts until its item is unpinned or removed.
+  claim every pub method except [unpin, remove] { @keeps_pins_of(old self) }
+  // An item's last use never goes back, which would make it look colder than it is.
+  claim every pub method except [remove] { @keeps_uses_of(old self) }
   // The policy only changes when the caller sets a new limit.
   claim every pub method except [set_recall_limit] { @policy() == (old self).policy() }
   // The cutoff and the history only change when a period closes.
@@ -411,6 +415,22 @@ fn Tenant.has_room_for(self, growth: Int) -> Bool { @total_bytes().checked_add(g
 // Whether every item but this one is as it was.
 pub spec fn Tenant.differs_only_at(self, id: Id, before: Tenant<Id>) -> Bool {
   every other: Id { other == id or @get(other) == before.get(other) }
+}
+
+// Whether every item that was pinned still is.
+spec fn Tenant.keeps_pins_of(self, before: Tenant<Id>) -> Bool {
+  every id: Id {
+    if before.get(id) is some(was) and was.pinned_since is not none {
+      @get(id) is some(item) and item.pinned_since is not none
+    }
+  }
+}
+
+// Whether every item is still here, with the same last use or a later one.
+spec fn Tenant.keeps_uses_of(self, before: Tenant<Id>) -> Bool {
+  every id: Id {
+    if before.get(id) is some(was) { @get(id) is some(item) and item.last_used >= was.last_used }
+  }
 }
 
 // Whether the cutoff at this position would have kept the limit in every recent period.
