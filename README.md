@@ -76,7 +76,7 @@ These are proved of the calls that you make on a `Tenant`.
 - A plan shows each cutoff's exact savings, and its recalls in the latest period and the worst recent one.
 - A valid report is accepted, and changes no other item. A refused one gives the right reason, and changes nothing. Only `set_recall_limit` changes the policy.
 - A saved tenant reads back the same.
-- Adding, resizing, removing, pinning, unpinning, reporting a move and planning never panic, if their sizes aren't negative.
+- Adding, resizing, removing, pinning, unpinning, reporting a move and planning never panic, if their sizes aren't negative. Reporting an access or a recall and closing a period can only panic where they add to a count.
 
 ### Where the proofs stop
 - They're about what you report. An access that arrives after a later one of the same item counts against no cutoff, so report each item's uses in order if you want the true recalls.
@@ -84,7 +84,7 @@ These are proved of the calls that you make on a `Tenant`.
 - They suppose that memory doesn't run out.
 
 ### Only tested
-The defaults, the ranges of a policy's fields, the text of each refusal, the example's results, the demo, and that a tenant saved by the first version still reads back. The tests also compare the whole package with a model that runs a separate storage under every cutoff, with windows of up to 120 periods.
+The defaults, the ranges of a policy's fields, that a count can reach 2^63 - 1, the text of each refusal, the example's results, the demo, and that a tenant saved by the first version still reads back. The tests also compare the whole package with a model that runs a separate storage under every cutoff, with windows of up to 120 periods.
 
 ### Checked at run time
 - A negative size or an invalid policy panics. So does a count of uses, recalls or periods that passes 2^63 - 1.

@@ -7,6 +7,7 @@
 pub module
 
 import bytes { Bytes }
+import ./core/count
 import ./core/histogram { Histogram }
 import ./core/item as items
 import ./core/plan as planning { cold_bytes, due_bytes }
@@ -222,9 +223,7 @@ pub fn Tenant.record_move(edit self, id: read Id) fails Refusal {
 
 // Reports that an item was used. It stays in the tier that it's in.
 pub fn Tenant.record_access(edit self, id: read Id, at: Moment) fails Refusal {
-  // The functions that are let off, here and below, add to counts that have no upper limit.
-  claim never panics except [Histogram.add]
-
+  claim never panics except [count.overflow]
   claim if (old self).get(id) is some(was) {
     succeeds
       and @get(id) == Item { ..was, last_used: max(was.last_used, at) }
@@ -242,7 +241,7 @@ pub fn Tenant.record_access(edit self, id: read Id, at: Moment) fails Refusal {
 // Reports that an item was fetched back to fast storage. That's a use of it too, or it would be
 // proposed again at once.
 pub fn Tenant.record_recall(edit self, id: read Id, at: Moment) fails Refusal {
-  claim never panics except [Histogram.add, Tuner.count_recall]
+  claim never panics except [count.overflow]
   claim if (old self).get(id) is some(was) and was.tier is :slow {
     succeeds
       and @get(id) == Item { ..was, tier: :fast, last_used: max(was.last_used, at) }
@@ -271,7 +270,7 @@ pub fn Tenant.record_recall(edit self, id: read Id, at: Moment) fails Refusal {
 // Ends the period that's open, and chooses the cutoff for the next. Call it at a steady interval,
 // even if nothing has happened, since the recall limit is for one period.
 pub fn Tenant.close_period(edit self) -> ignorable Period {
-  claim never panics except [Histogram.totals, Tuner.close_period]
+  claim never panics except [count.overflow]
 
   // The period holds exactly what was counted, and the next one starts from nothing.
   claim result.recalls == old @tuner.recalls

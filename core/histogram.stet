@@ -2,6 +2,7 @@
 // exact.
 
 import bytes { Bytes }
+import ./count
 
 // The cutoffs to choose from, shortest first.
 pub type Cutoffs = List<Duration>
@@ -33,7 +34,8 @@ pub fn Histogram.add(edit self, age: Duration, weight: Weight) {
     @reaching(i) == (old self).reaching(i) + if age >= cutoff { weight } else { 0 }
   }
 
-  @buckets[@cutoffs.partition_point(cutoff => cutoff <= age)] += weight
+  reached = @cutoffs.partition_point(cutoff => cutoff <= age)
+  @buckets[reached] = count.add(@buckets[reached], weight)
 }
 
 // Returns, for each cutoff, the total weight of the ages that are at least that long.
@@ -49,7 +51,7 @@ pub fn Histogram.totals(self) -> List<Int> {
     invariant total == @buckets[i + 1..].sum()
     invariant every done in i..@cutoffs.size { totals[done] == @reaching(done) }
 
-    total += @buckets[i + 1]
+    total = count.add(total, @buckets[i + 1])
     totals[i] = total
   }
 

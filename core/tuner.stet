@@ -1,6 +1,7 @@
 // Chooses the cutoff, from the recalls that each one would have caused in recent periods.
 
 import bytes { Bytes }
+import ./count
 import ./histogram { Cutoffs, Histogram }
 
 pub type Count = Int where it >= 0
@@ -62,7 +63,7 @@ pub fn Tuner.new(policy: Policy) -> Tuner {
 // Counts a use that would have been a recall under any cutoff of up to this age.
 pub fn Tuner.count_use(edit self, age: Duration) { @ages_at_use.add(age, 1) }
 
-pub fn Tuner.count_recall(edit self) { @recalls += 1 }
+pub fn Tuner.count_recall(edit self) { @recalls = count.add(@recalls, 1) }
 
 pub fn Tuner.set_recall_limit(edit self, limit: Count) { @policy.recall_limit = limit }
 
@@ -95,7 +96,7 @@ pub fn Tuner.close_period(edit self) -> Period {
 
   @recalls = 0
   @ages_at_use = Histogram.new(@policy.cutoffs)
-  @periods_closed += 1
+  @periods_closed = count.add(@periods_closed, 1)
   @recent.push(period)
   if @recent.size > @policy.window { _ = @recent.remove(0) }
 

@@ -1,3 +1,6 @@
+import sim
+import tasks
+
 const policy = Policy { cutoffs: [1h, 2h, 4h], recall_limit: 1, window: 4, warm_up: 1 }
 
 // Closes a period in which items were used at these idle ages, and returns the new cutoff.
@@ -62,4 +65,38 @@ test "a new limit is applied to the whole window when the period closes" {
   tuner.set_recall_limit(2)
   expect tuner.cutoff == 4h
   expect tuner.run_period([]) == 1h
+}
+
+type Counted = uses_at_one_age | uses_at_two_ages | recalls | periods
+
+// Starts one count at this number, as saved data could, adds one to it and returns the new count.
+fn count_on_from(start: Count, counted: Counted) -> Int {
+  tasks.isolated(() => {
+    var tuner = Tuner.new(Policy { ..policy, window: 1 })
+    _ = tuner.close_period()
+    match counted {
+      :uses_at_one_age | :uses_at_two_ages => {
+        tuner.ages_at_use.add(1h, start)
+        tuner.count_use(if counted is :uses_at_one_age { 1h } else { 2h })
+        tuner.close_period().recalls_by_cutoff[0]
+      }
+      :recalls => {
+        tuner.recalls = start
+        tuner.count_recall()
+        tuner.close_period().recalls
+      }
+      :periods => {
+        tuner.periods_closed = start
+        _ = tuner.close_period()
+        tuner.periods_closed
+      }
+    }
+  })
+}
+
+test "a count can reach the largest Int, and panics beyond it" {
+  sim.allow_panics(1)
+  counted = each(Counted.all)
+  expect count_on_from(Int.max_value() - 1, counted) == Int.max_value()
+  expect count_on_from(Int.max_value(), counted) fails tasks.StopReport { reason: :panic, .. }
 }
