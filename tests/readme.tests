@@ -84,3 +84,21 @@ test "a number can reach the end of its range, and panics beyond it" {
   expect pass(setting, valid) succeeds
   expect pass(setting, invalid) fails tasks.StopReport { reason: :panic, .. }
 }
+
+test "a limit, a window and a warm-up can be as large as an Int" {
+  most = Int.max_value()
+  largest = Policy { ..policy, recall_limit: most, window: most, warm_up: most }
+  var tenant = Tenant<Text>.new(Policy { ..largest, recall_limit: 0 })
+  tenant.set_recall_limit(most)
+  tenant.close_period()
+  expect tenant.policy() == largest and tenant.cutoff() is none
+}
+
+test "there can be a cutoff for every minute of a year" {
+  cutoffs = List.filled_by(365 * 24 * 60, i => (i + 1) * 1m)
+  var tenant = Tenant<Text>.new(Policy { ..policy, cutoffs, warm_up: 1 })
+  tenant.add("report", 1, start)
+  tenant.record_access("report", start + 8000h)
+  tenant.close_period()
+  expect tenant.plan(start + 8000h).cutoff == 8000h + 1m
+}
