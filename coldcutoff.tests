@@ -240,8 +240,7 @@ fn seasoned_tenant() -> Tenant<Text> {
   tenant
 }
 
-// The record in saved/ has neither Tenant nor Item, so this is what notices a change to their
-// layout. Users hold bytes like these, so don't write them afresh to make the test pass.
+// Users hold bytes like these, so don't write them afresh to make the test pass.
 test "a tenant that the first version saved still reads back" {
   hex = concat([
     "84f609e34c6951d65264416184b5b517b9a9e258e918641c00ecba8302e0c02d2f416284b5b517b9a9e258e9",

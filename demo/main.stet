@@ -1,6 +1,7 @@
 // Two tenants keep files on one host for a month. The newsroom seldom goes back to a file after its
 // first few days, and the accountants keep returning to theirs, so each gets its own cutoff.
 
+import bytes
 import coldcutoff { Policy, Tenant }
 import random
 
@@ -29,6 +30,8 @@ fn main() {
         // A real program would move the file here.
         tenant.record_move(file)
       }
+
+      tenant = restart(tenant)
     }
 
     print_report(name, tenant, now)
@@ -59,6 +62,13 @@ fn read_file(edit tenant: Tenant<Int>, file: Int, now: Moment) {
   // A real program would fetch a slow file back here.
   if tenant.get(file)?.tier == :slow { tenant.record_recall(file, now) }
   tenant.record_access(file, now)
+}
+
+// A real program would keep these bytes in a file. This is also the call that puts Tenant and Item
+// in saved/, which only records a generic type that a program saves.
+fn restart(tenant: Tenant<Int>) -> Tenant<Int> {
+  saved = bytes.encode(tenant)
+  bytes.try_decode<Tenant<Int>>(saved) else panic("a saved tenant reads back")
 }
 
 fn print_report(name: Str, tenant: Tenant<Int>, now: Moment) {
