@@ -1,11 +1,13 @@
 # Notes
 
 ## Open questions about the spec
+- **May a cutoff be chosen before any item has been idle that long?** Today it may, since it would have caused no recalls. That can be costly. With 10,000 new files that each had a 5% chance of a read each day, a limit of 10 and the default warm-up, 71 of 200 days broke the limit, the worst with 341 recalls. README.md says how to avoid it. The alternative is to allow a cutoff only once it has been within reach for a whole period. That delays the first savings, and `close_period` would have to be given the time.
 - **What does the recall limit count?** We take it to be a number of recalls for one tenant in one period, whatever the items' sizes. The caller decides how long a period is, by closing it.
 - **What is "every possible cutoff"?** We take it to be a list that the caller gives, of any length. Those are also the edges of the histograms' buckets, so no count is an estimate.
 - **How cautious is "cautious"?** By default, the cutoff has to have kept the limit in every recent period. The caller can ask for a smaller share of them, but the latest period always counts.
 - **Is an access to a slow item a recall?** Not by itself, since some storage can be read in place. The spec lists accesses and recalls apart, so an item is slow until its recall is reported.
-- **Can one item's accesses be reported out of order?** They're accepted, and can't get a recently used item proposed. But only the last use is kept, so the recalls can then be off either way: uses at hours 0, 9 and 4 count as one gap of 9 hours, and not as gaps of 4 and 5.
+- **Can one item's accesses be reported out of order?** They're accepted, and can't get a recently used item proposed. But only the last use is kept, so the recalls can then be off either way: uses at hours 0, 9 and 4 count as one gap of 9 hours, and not as gaps of 4 and 5. So the cutoff can come out too short, and one use that's dated far in the future hides all of its item's uses until then. The alternatives are to refuse a late access, or to keep every use until its period closes, at a cost in memory.
+- **Should saved data have a checksum?** It has none, so that's left to the caller's storage. One flipped bit can change a last use and get a busy item proposed, and a forged count near 2^63 reads back and then panics. The alternative is a `save` and a `load` that check the data, in a new format.
 
 ## Rules that must always hold
 1. An item that I've pinned is never proposed.

@@ -61,7 +61,9 @@ Each use goes into a histogram, by how long its item had been idle. It would hav
 | `percentile` | 100 | The percentage of them in which the cutoff has to have kept the limit. |
 | `warm_up` | 7 | How many periods have to close before there's a cutoff. |
 
-A pattern that hasn't been seen yet can still break the limit. So make `window` and `warm_up` cover your longest cycle, such as a monthly report, and give `add` an old item's real last use if you know it.
+A pattern that hasn't been seen yet can still break the limit. So make `window` and `warm_up` cover your longest cycle, such as a monthly report.
+
+A cutoff that no item has reached yet shows no recalls, so it looks safe even if it isn't. Under a steady load, that can move most of a new tenant's items too soon, and their recalls go on after the cutoff has grown. So give `add` an old item's real last use. If you don't know it, or the items are all new, make `warm_up` last at least one period longer than your longest cutoff.
 
 Only `plan` looks at every item. Ten million items with Int ids and 255 cutoffs took 700 MB, 0.2 µs for an access and 0.4 s for a plan.
 
@@ -79,7 +81,7 @@ These are proved of the calls that you make on a `Tenant`.
 - Adding, resizing, removing, pinning, unpinning, reporting a move and planning never panic, if their sizes aren't negative. Reporting an access or a recall and closing a period can only panic where they add to a count.
 
 ### Where the proofs stop
-- They're about what you report. An access that arrives after a later one of the same item counts against no cutoff, so report each item's uses in order if you want the true recalls.
+- They're about what you report. An access that arrives after a later one of the same item counts against no cutoff, which can get too short a cutoff chosen. So report each item's uses in order.
 - Each is checked with Int ids, Text ids or both. The code is the same for every type.
 - They suppose that memory doesn't run out.
 
@@ -88,4 +90,4 @@ The defaults, the ranges of a policy's fields, that a count can reach 2^63 - 1, 
 
 ### Checked at run time
 - A negative size or an invalid policy panics. So does a count of uses, recalls or periods that passes 2^63 - 1.
-- `bytes.try_decode` returns none for a tenant whose bytes don't add up, whose cutoff isn't one of its policy's or comes before the warm-up is over, or whose history has a negative count or more recalls for a longer cutoff. There's no checksum, so other damage can get through, such as a changed last use. Add one if your storage may damage data.
+- `bytes.try_decode` returns none for a tenant whose bytes don't add up, whose cutoff isn't one of its policy's or comes before the warm-up is over, or whose history has a negative count or more recalls for a longer cutoff. There's no checksum, so other damage can get through, such as a changed last use that gets a busy item proposed. Add one if your storage may damage data.

@@ -102,3 +102,45 @@ test "there can be a cutoff for every minute of a year" {
   tenant.close_period()
   expect tenant.plan(start + 8000h).cutoff == 8000h + 1m
 }
+
+// Of 100 files, five are read each noon, in turn. So each is idle for 20 days at a time.
+fn days_over_the_limit(warm_up: Int, knows_last_use: Bool) -> Int {
+  day = 24h
+  var tenant = Tenant<Int>.new(Policy { cutoffs: [7 * day, 30 * day], recall_limit: 1, warm_up })
+  for file in 0..100 {
+    first_read = start + (file / 5) * day + 12h
+    tenant.add(file, 1, if knows_last_use { first_read - 20 * day } else { start })
+  }
+
+  var breaches = 0
+  for today in 0..60 {
+    noon = start + today * day + 12h
+    for turn in 0..5 {
+      file = (today * 5 + turn) % 100
+      if tenant.get(file)?.tier == :slow { tenant.record_recall(file, noon) }
+      tenant.record_access(file, noon)
+    }
+
+    breaches += Int(tenant.close_period().broke_limit)
+    for file in tenant.plan(noon + 12h).moves { tenant.record_move(file) }
+  }
+
+  expect tenant.cutoff() == 30 * day
+  breaches
+}
+
+test "a cutoff that no item has reached yet looks safe, unless the warm-up outlasts it" {
+  // NOTES.md has an open question about this first result.
+  expect days_over_the_limit(warm_up: 7, knows_last_use: false) == 13
+  expect days_over_the_limit(warm_up: 31, knows_last_use: false) == 0
+  expect days_over_the_limit(warm_up: 7, knows_last_use: true) == 0
+}
+
+test "an item's uses that arrive out of order can get too short a cutoff chosen" {
+  (hours, cutoff) = each(([3, 6, 9, 12], 6h), ([12, 9, 6, 3], 1h))
+  var tenant = Tenant<Text>.new(Policy { ..policy, recall_limit: 1, warm_up: 1 })
+  tenant.add("log", 1, start)
+  for hour in hours { tenant.record_access("log", start + hour * 1h) }
+  tenant.close_period()
+  expect tenant.cutoff() == cutoff
+}
