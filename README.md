@@ -15,7 +15,7 @@ fn main() {
   tenant.add("backup.tar", 9000, start)
   tenant.add("notes.txt", 40, start)
   tenant.record_access("notes.txt", start + 4h)  // A recall, had the cutoff been an hour.
-  tenant.close_period()                          // So the cutoff becomes six hours.
+  tenant.close_period(start + 8h)                // So the cutoff becomes six hours.
 
   plan = tenant.plan(start + 8h)
   for name in plan.moves {
@@ -42,7 +42,7 @@ demo/main.stet runs two tenants for a month. Build it with `stet build demo/main
 | `record_access(id, at)` | Reports a use. The item stays in its tier. |
 | `record_move(id)`, `record_recall(id, at)` | Report that an item went to slow storage, or was fetched back. |
 | `pin(id, at)`, `unpin(id)` | Keep an item from being proposed, or release it. |
-| `close_period()` | Chooses the next cutoff, and returns the recalls that each cutoff would have caused. Call it at a steady interval, such as daily. |
+| `close_period(at)` | Chooses the next cutoff, and returns the recalls that each cutoff would have caused. Call it at a steady interval, such as daily. |
 | `plan(now)` | Returns the items to move, and each cutoff's savings and recalls. |
 | `should_move(id, now)` | Checks one item again. Use it if items may be used or pinned while you carry out a plan. |
 | `set_recall_limit(limit)` | Changes the limit, and keeps the history. |

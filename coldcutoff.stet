@@ -269,7 +269,7 @@ pub fn Tenant.record_recall(edit self, id: read Id, at: Moment) fails Refusal {
 
 // Ends the period that's open, and chooses the cutoff for the next. Call it at a steady interval,
 // even if nothing has happened, since the recall limit is for one period.
-pub fn Tenant.close_period(edit self) -> ignorable Period {
+pub fn Tenant.close_period(edit self, _at: Moment) -> ignorable Period {
   claim never panics except [count.overflow]
 
   // The period holds exactly what was counted, and the next one starts from nothing.

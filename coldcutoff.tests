@@ -87,10 +87,10 @@ test "a use counts against each cutoff that its idle age reached, even across pe
   var tenant = two_items()
   tenant.record_access("a", hour(1))
   tenant.record_access("a", hour(3))
-  expect tenant.close_period().recalls_by_cutoff == [2, 1, 0]
+  expect tenant.close_period(hour(3)).recalls_by_cutoff == [2, 1, 0]
   expect tenant.cutoff() == 4h
   tenant.record_access("b", hour(4))
-  expect tenant.close_period().recalls_by_cutoff == [1, 1, 1]
+  expect tenant.close_period(hour(4)).recalls_by_cutoff == [1, 1, 1]
   expect tenant.cutoff() is none
 }
 
@@ -103,11 +103,11 @@ test "the recent periods are those in the window, oldest first" {
 
   busy = Period { recalls: 1, broke_limit: true, recalls_by_cutoff: [1, 1, 0] }
   quiet = Period { recalls: 0, broke_limit: false, recalls_by_cutoff: [0, 0, 0] }
-  tenant.close_period()
+  tenant.close_period(hour(2))
   expect tenant.recent_periods() == [busy]
-  tenant.close_period()
+  tenant.close_period(hour(3))
   expect tenant.recent_periods() == [busy, quiet]
-  tenant.close_period()
+  tenant.close_period(hour(4))
   expect tenant.recent_periods() == [quiet, quiet]
 }
 
@@ -117,19 +117,19 @@ test "a recall counts once, whether its access is reported before it, after it o
   if each(true, false) { tenant.record_access("a", hour(2)) }
   tenant.record_recall("a", hour(2))
   if each(true, false) { tenant.record_access("a", hour(2)) }
-  expect tenant.close_period()
+  expect tenant.close_period(hour(2))
     == Period { recalls: 1, broke_limit: true, recalls_by_cutoff: [1, 1, 0] }
 }
 
 test "the recall of an item that was moved early still holds the cutoff" {
   var tenant = two_items()
   tenant.record_access("a", hour(3))
-  tenant.close_period()
+  tenant.close_period(hour(3))
   tenant.record_move("a")
   tenant.record_recall("a", hour(3) + 1m)
-  expect tenant.close_period().recalls_by_cutoff == [0, 0, 0]
+  expect tenant.close_period(hour(4)).recalls_by_cutoff == [0, 0, 0]
   expect tenant.cutoff() == 4h
-  tenant.close_period()
+  tenant.close_period(hour(5))
   expect tenant.cutoff() == 1h
 }
 
@@ -144,7 +144,7 @@ test "nothing is proposed before there's a cutoff, but the savings are shown" {
 
 test "an item is proposed from the moment that it reaches the cutoff, until it has moved" {
   var tenant = two_items()
-  tenant.close_period()
+  tenant.close_period(hour(1))
   expect tenant.plan(hour(1) - 1us).moves.is_empty()
   expect tenant.plan(hour(1)).moves == ["a", "b"]
   tenant.record_move("a")
@@ -153,7 +153,7 @@ test "an item is proposed from the moment that it reaches the cutoff, until it h
 
 test "an item that's used after a plan was made should no longer move" {
   var tenant = two_items()
-  tenant.close_period()
+  tenant.close_period(hour(5))
   plan = tenant.plan(hour(5))
   tenant.record_access("a", hour(5))
   expect plan.moves.filter(id => tenant.should_move(id, hour(5))) == ["b"]
@@ -164,7 +164,7 @@ test "times at the ends of the clock's range are ordinary times" {
   tenant.add("ancient", 1, Moment.from_seconds(-576_460_752_303))
   tenant.add("future", 2, Moment.from_seconds(576_460_752_303))
   tenant.record_access("future", hour(0))
-  expect tenant.close_period().recalls_by_cutoff == [0, 0, 0]
+  expect tenant.close_period(hour(0)).recalls_by_cutoff == [0, 0, 0]
   expect tenant.plan(hour(0)).moves == ["ancient"]
 }
 
@@ -175,10 +175,10 @@ test "each alternative has its own savings and recalls" {
   tenant.add(3, 30, hour(0))
   tenant.record_access(3, hour(1))
   tenant.record_access(3, hour(3))
-  tenant.close_period()
+  tenant.close_period(hour(3))
   tenant.record_access(3, hour(4))
   tenant.record_move(1)
-  tenant.close_period()
+  tenant.close_period(hour(4))
 
   alternatives = tenant.plan(hour(5)).alternatives
   expect alternatives.map(other => other.cutoff) == [1h, 2h, 4h]
@@ -190,7 +190,7 @@ test "each alternative has its own savings and recalls" {
 
 test "a pinned item is neither proposed nor counted as a saving, until it's unpinned" {
   var tenant = two_items()
-  tenant.close_period()
+  tenant.close_period(hour(8))
   tenant.pin("a", hour(8))
   expect tenant.plan(hour(9)).moves == ["b"]
   expect tenant.plan(hour(9)).alternatives.map(other => other.saved_bytes) == [20, 20, 20]
@@ -206,13 +206,13 @@ test "a use of a pinned item only counts against cutoffs that it reached before 
   tenant.pin("a", hour(8))
   tenant.record_access("a", hour(9))
   tenant.record_access("a", hour(20))
-  expect tenant.close_period().recalls_by_cutoff == [1, 1, 0]
+  expect tenant.close_period(hour(20)).recalls_by_cutoff == [1, 1, 0]
 }
 
 // Has a slow item, a pinned one, a cutoff, and a use in the open period.
 fn busy_tenant() -> Tenant<Text> {
   var tenant = two_items()
-  tenant.close_period()
+  tenant.close_period(hour(1))
   tenant.record_move("a")
   tenant.record_access("b", hour(2))
   tenant.pin("b", hour(3))
@@ -232,7 +232,7 @@ fn seasoned_tenant() -> Tenant<Text> {
   for n in 1..=3 {
     tenant.record_move("a")
     tenant.record_recall("a", hour(n))
-    if n == 2 { tenant.close_period() }
+    if n == 2 { tenant.close_period(hour(n)) }
   }
 
   tenant.record_move("a")
@@ -262,7 +262,7 @@ test "damaged data is refused, or else gives a tenant that works and adds up" {
 
       // Closing a period replaces the cutoff, so the one that was read is checked first.
       expect_sound(tenant)
-      tenant.close_period()
+      tenant.close_period(hour(9))
       expect_sound(tenant)
     }
   }

@@ -12,7 +12,7 @@ pub type Report =
   | move(Text)
   | access(Text, Moment)
   | recall(Text, Moment)
-  | close_period
+  | close_period(Moment)
   | set_recall_limit(Count)
 
 fn apply(edit tenant: Tenant<Text>, report: Report) {
@@ -25,7 +25,7 @@ fn apply(edit tenant: Tenant<Text>, report: Report) {
     :move(id) => tenant.record_move(id)
     :access(id, at) => tenant.record_access(id, at)
     :recall(id, at) => tenant.record_recall(id, at)
-    :close_period => tenant.close_period()
+    :close_period(at) => tenant.close_period(at)
     :set_recall_limit(limit) => tenant.set_recall_limit(limit)
   }
 }

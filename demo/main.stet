@@ -25,7 +25,7 @@ fn main() {
       work_for_a_day(edit tenant, now, days_of_interest, edit rng)
       now += day
 
-      tenant.close_period()
+      tenant.close_period(now)
       for file in tenant.plan(now).moves {
         // A real program would move the file here.
         tenant.record_move(file)

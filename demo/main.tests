@@ -17,8 +17,8 @@ test "the report counts the days that were over the limit" {
   tenant.add(0, megabyte, start)
   tenant.record_move(0)
   read_file(edit tenant, 0, start)
-  tenant.close_period()
-  tenant.close_period()
+  tenant.close_period(start + day)
+  tenant.close_period(start + 2 * day)
 
   var stdout = FakeStdout.new()
   with Console = edit stdout { print_report("archive", tenant, start + 2 * day) }

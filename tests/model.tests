@@ -166,7 +166,7 @@ test "a tenant agrees with a storage that's run under every cutoff" (seed: u32) 
         tenant.set_recall_limit(model.policy.recall_limit)
       }
       1..=4 => {
-        tenant.close_period()
+        tenant.close_period(hour(model.now))
         model.close_period()
       }
       5..=20 => model.now += rng.between(1, 3)
@@ -198,7 +198,7 @@ test "it still agrees over a long window, through busy and quiet stretches" (see
 
     model.now += rng.between(1, 3)
     model.move_under_each_cutoff()
-    tenant.close_period()
+    tenant.close_period(hour(model.now))
     model.close_period()
     expect_agreement(tenant, model)
   }

@@ -12,7 +12,7 @@ test "the example moves the backup, and keeps the notes" {
   tenant.add("backup.tar", 9000, start)
   tenant.add("notes.txt", 40, start)
   tenant.record_access("notes.txt", start + 4h)
-  tenant.close_period()
+  tenant.close_period(start + 8h)
 
   plan = tenant.plan(start + 8h)
   expect plan.cutoff == 6h and plan.moves == ["backup.tar"]
@@ -27,9 +27,9 @@ test "the defaults are a window of 30, a percentile of 100 and a warm-up of 7" {
 
 test "by default, the first cutoff comes with the seventh period" {
   var tenant = Tenant<Text>.new(policy)
-  for _ in 0..7 {
+  for n in 1..=7 {
     expect tenant.cutoff() is none
-    tenant.close_period()
+    tenant.close_period(start + n * 1h)
   }
 
   expect tenant.cutoff() == 1h
@@ -37,15 +37,15 @@ test "by default, the first cutoff comes with the seventh period" {
 
 test "by default, a single busy period holds the cutoff for 30 periods" {
   var tenant = Tenant<Text>.new(policy)
-  for _ in 0..30 { tenant.close_period() }
+  for n in 1..=30 { tenant.close_period(start + n * 1m) }
   tenant.add("report", 1, start)
   tenant.record_access("report", start + 6h)
-  for _ in 0..30 {
-    tenant.close_period()
+  for n in 1..=30 {
+    tenant.close_period(start + 6h + n * 1h)
     expect tenant.cutoff() == 24h
   }
 
-  tenant.close_period()
+  tenant.close_period(start + 37h)
   expect tenant.cutoff() == 1h
 }
 
@@ -90,7 +90,7 @@ test "a limit, a window and a warm-up can be as large as an Int" {
   largest = Policy { ..policy, recall_limit: most, window: most, warm_up: most }
   var tenant = Tenant<Text>.new(Policy { ..largest, recall_limit: 0 })
   tenant.set_recall_limit(most)
-  tenant.close_period()
+  tenant.close_period(start)
   expect tenant.policy() == largest and tenant.cutoff() is none
 }
 
@@ -99,7 +99,7 @@ test "there can be a cutoff for every minute of a year" {
   var tenant = Tenant<Text>.new(Policy { ..policy, cutoffs, warm_up: 1 })
   tenant.add("report", 1, start)
   tenant.record_access("report", start + 8000h)
-  tenant.close_period()
+  tenant.close_period(start + 8000h)
   expect tenant.plan(start + 8000h).cutoff == 8000h + 1m
 }
 
@@ -121,7 +121,7 @@ fn days_over_the_limit(warm_up: Int, knows_last_use: Bool) -> Int {
       tenant.record_access(file, noon)
     }
 
-    breaches += Int(tenant.close_period().broke_limit)
+    breaches += Int(tenant.close_period(noon + 12h).broke_limit)
     for file in tenant.plan(noon + 12h).moves { tenant.record_move(file) }
   }
 
@@ -141,6 +141,6 @@ test "an item's uses that arrive out of order can get too short a cutoff chosen"
   var tenant = Tenant<Text>.new(Policy { ..policy, recall_limit: 1, warm_up: 1 })
   tenant.add("log", 1, start)
   for hour in hours { tenant.record_access("log", start + hour * 1h) }
-  tenant.close_period()
+  tenant.close_period(start + 12h)
   expect tenant.cutoff() == cutoff
 }

@@ -16,11 +16,11 @@ test "new files don't move under a cutoff that only looks safe because none had 
       for file in 1..=3 { tenant.record_access(file, now - 12h) }
     }
 
-    expect not tenant.close_period().broke_limit
+    expect not tenant.close_period(now).broke_limit
     expect tenant.cutoff() is none and tenant.plan(now).moves.is_empty()
   }
 
   end = hour(0) + 31 * day
-  tenant.close_period()
+  tenant.close_period(end)
   expect tenant.cutoff() == 30 * day and tenant.plan(end).moves == [4]
 }
