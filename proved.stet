@@ -1,7 +1,7 @@
 // Laws about many calls in a row. This file is only here for its proofs, and users can't import it.
 
 import bytes
-import ./coldcutoff { ByteCount, Count, Tenant }
+import ./coldcutoff { ByteCount, Count, Policy, Tenant }
 
 pub type Report =
   | add(Text, ByteCount, Moment)
@@ -73,6 +73,26 @@ pub fn moves_after_access(
   }
 
   tenant.plan(now).moves
+}
+
+pub fn cutoff_of_young_tenant(
+  policy: Policy,
+  start: Moment,
+  reports: [Report],
+  now: Moment,
+) -> Duration? {
+  // A cutoff never looks safe just because the items are too new to have been recalled under it. If
+  // none dates from before the start, more than the cutoff has passed since, whatever is reported.
+  claim if result is some(cutoff) { now - start > cutoff }
+
+  var tenant = Tenant<Text>.new(policy)
+  for report in reports {
+    if report is :add(_, _, last_used) and last_used < start { break }
+    if report is :close_period(at) and at > now { break }
+    apply(edit tenant, report) catch _ { continue }
+  }
+
+  tenant.cutoff()
 }
 
 pub proof fn reads_back(tenant: Tenant<Text>) {

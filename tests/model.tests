@@ -26,6 +26,10 @@ data Model {
   // A period lists a cutoff once for each recall that it would have caused.
   open_period: List<Int> = [],
   closed_periods: List<List<Int>> = [],
+  // When the open period began, and the items as they stood then.
+  began: Int? = none,
+  entries_at_beginning: List<Entry> = [],
+  tried: List<Int> = [],
 }
 
 fn Entry.is_cold(self, cutoff: Int, now: Int) -> Bool {
@@ -51,10 +55,21 @@ fn Model.recent_recalls(self, cutoff: Int) -> List<Int> {
   @closed_periods.last_items(@policy.window).map(period => period.count(hit => hit == cutoff))
 }
 
-fn Model.close_period(edit self) {
+fn Model.close_period(edit self, at: Int) {
+  if @began is some(began) and at > began {
+    for cutoff in cutoffs {
+      if @entries_at_beginning.any(entry => entry.is_cold(cutoff, began)) {
+        @tried.push_unique(cutoff)
+      }
+    }
+  }
+
+  @began = at
+  @entries_at_beginning = @entries
+
   @closed_periods.push(replace(edit @open_period, []))
   limit = @policy.recall_limit
-  var choices = cutoffs.filter(cutoff => {
+  var choices = @tried.filter(cutoff => {
     recalls = @recent_recalls(cutoff)
     rank = (recalls.size * @policy.percentile).ceil_div(100)
     recalls.sorted()[rank - 1] <= limit and recalls[recalls.size - 1] <= limit
@@ -166,8 +181,10 @@ test "a tenant agrees with a storage that's run under every cutoff" (seed: u32) 
         tenant.set_recall_limit(model.policy.recall_limit)
       }
       1..=4 => {
-        tenant.close_period(hour(model.now))
-        model.close_period()
+        // Some closes come from a clock that's behind or ahead.
+        at = model.now + if rng.below(4) == 0 { rng.between(-6, 6) } else { 0 }
+        tenant.close_period(hour(at))
+        model.close_period(at)
       }
       5..=20 => model.now += rng.between(1, 3)
       else => report(edit tenant, edit model, edit rng)
@@ -199,7 +216,7 @@ test "it still agrees over a long window, through busy and quiet stretches" (see
     model.now += rng.between(1, 3)
     model.move_under_each_cutoff()
     tenant.close_period(hour(model.now))
-    model.close_period()
+    model.close_period(model.now)
     expect_agreement(tenant, model)
   }
 }
