@@ -1,7 +1,6 @@
 # Notes
 
 ## Open questions about the spec
-- **May a cutoff be chosen before any item has been idle that long?** Today it may, since it would have caused no recalls. That can be costly. With 10,000 new files that each had a 5% chance of a read each day, a limit of 10 and the default warm-up, 71 of 200 days broke the limit, the worst with 341 recalls. README.md says how to avoid it. The alternative is to allow a cutoff only once it has been within reach for a whole period. That delays the first savings, and `close_period` would have to be given the time.
 - **What does the recall limit count?** We take it to be a number of recalls for one tenant in one period, whatever the items' sizes. The caller decides how long a period is, by closing it.
 - **What is "every possible cutoff"?** We take it to be a list that the caller gives, of any length. Those are also the edges of the histograms' buckets, so no count is an estimate.
 - **How cautious is "cautious"?** By default, the cutoff has to have kept the limit in every recent period. The caller can ask for a smaller share of them, but the latest period always counts.
@@ -14,11 +13,12 @@
 2. An item that I've used more recently than the cutoff is never proposed.
 3. A period that breaks my recall limit never shortens the cutoff.
 4. My fast and slow bytes always add up to the exact total of my items.
-5. The cutoff saves as much space as my limit allows: it would have kept the limit in recent periods, and no shorter one that's allowed would have.
+5. The cutoff saves as much space as my limit allows: it would have kept my limit as my policy asks, and no shorter one that's tried and allowed would have.
 6. The recalls and the space that I'm shown for each cutoff are exact. The open question on order says how a late access counts.
 7. A report that's refused changes nothing.
 8. The cutoff in force is one of my policy's, and there's none during the warm-up, even if my tenant was read from damaged data.
-9. A tenant that I've saved reads back the same, in this version or a later one.
+9. A tenant that I've saved, in this version or an earlier one, reads back with nothing lost.
+10. The cutoff in force has always been tried.
 
 ## Other rules
 - An item that has been idle for exactly the cutoff is cold. A period with exactly the limit's recalls keeps the limit.

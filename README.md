@@ -15,7 +15,8 @@ fn main() {
   tenant.add("backup.tar", 9000, start)
   tenant.add("notes.txt", 40, start)
   tenant.record_access("notes.txt", start + 4h)  // A recall, had the cutoff been an hour.
-  tenant.close_period(start + 8h)                // So the cutoff becomes six hours.
+  tenant.close_period(start + 7h)                // The backup has been idle for over six hours,
+  tenant.close_period(start + 8h)                // so this period tries that cutoff, and it's chosen.
 
   plan = tenant.plan(start + 8h)
   for name in plan.moves {

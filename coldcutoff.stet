@@ -11,7 +11,7 @@ import ./core/count
 import ./core/histogram { Histogram }
 import ./core/item as items
 import ./core/plan as planning { cold_bytes, due_bytes }
-import ./core/tuner as tuning { Tuner }
+import ./core/tuner as tuning { Beginning, Tuner }
 
 pub type Alternative = planning.Alternative
 pub type ByteCount = items.ByteCount
@@ -65,6 +65,10 @@ pub type Tenant<Id: Key + Owned + Copy> {
       and @recent_periods() == (old self).recent_periods()
       and @tuner.periods_closed == old @tuner.periods_closed
   }
+  // So does what has been tried, and no report changes what the open period tries.
+  claim every pub method except [close_period] {
+    @tuner.tried_up_to() == (old @tuner).tried_up_to() and @tuner.beginning == old @tuner.beginning
+  }
   // Until then, only accesses and recalls change the period's counts.
   claim every pub method except [close_period, record_recall] {
     @tuner.recalls == old @tuner.recalls
@@ -81,6 +85,8 @@ pub fn Tenant.new(policy: Policy) -> Tenant<Id> {
   claim result.cutoff() is none and result.policy() == policy
   claim result.item_count() == 0 and every id: Id { result.get(id) is none }
   claim result.recent_periods().is_empty() and has_counted_nothing(result.tuner)
+  claim result.tuner.beginning is none
+    and every cutoff in policy.cutoffs { not result.has_tried(cutoff) }
 
   Tenant { items: Map(), fast_bytes: 0, slow_bytes: 0, tuner: Tuner.new(policy) }
 }
@@ -96,9 +102,10 @@ pub fn Tenant.total_bytes(self) -> Int {
 }
 
 // How long an item has to be idle to be proposed. This is none, and nothing is proposed, during the
-// warm-up and whenever no cutoff is cautious enough.
+// warm-up and whenever no cutoff that has been tried is cautious enough.
 pub fn Tenant.cutoff(self) -> Duration? {
   claim if result is some(cutoff) { @policy().cutoffs.has(cutoff) and cutoff > 0s }
+  claim if result is some(cutoff) { @has_tried(cutoff) }
 
   @tuner.cutoff
 }
@@ -267,9 +274,10 @@ pub fn Tenant.record_recall(edit self, id: read Id, at: Moment) fails Refusal {
   @fast_bytes += item.bytes
 }
 
-// Ends the period that's open, and chooses the cutoff for the next. Call it at a steady interval,
-// even if nothing has happened, since the recall limit is for one period.
-pub fn Tenant.close_period(edit self, _at: Moment) -> ignorable Period {
+// Ends the period that's open at this time, begins the next, and chooses its cutoff. Call it at a
+// steady interval, even if nothing has happened, since the recall limit is for one period. It looks
+// at every item.
+pub fn Tenant.close_period(edit self, at: Moment) -> ignorable Period {
   claim never panics except [count.overflow]
 
   // The period holds exactly what was counted, and the next one starts from nothing.
@@ -286,6 +294,19 @@ pub fn Tenant.close_period(edit self, _at: Moment) -> ignorable Period {
   spec history = (old self).recent_periods() + [result]
   claim @recent_periods() == history[max(0, history.size - @policy().window)..]
   claim @tuner.periods_closed == old @tuner.periods_closed + 1
+
+  // A cutoff has been tried if it had been before, or if this period tried it. One with no known
+  // beginning tries nothing, and nor does one that doesn't end later than it began.
+  claim every cutoff in @policy().cutoffs {
+    @has_tried(cutoff) == ((old self).has_tried(cutoff) or (old self).is_trying(cutoff, at))
+  }
+
+  // The next period begins now, and is to try just the cutoffs that an unpinned item has reached.
+  claim @tuner.beginning is some(next) and next.at == at and every cutoff in @policy().cutoffs {
+    (next.idle_age >= cutoff) == any id: Id {
+      @get(id) is some(item) and item.pinned_since is none and at - item.last_used >= cutoff
+    }
+  }
 
   // The new cutoff is one that's allowed, and no shorter one is.
   claim if @cutoff() is some(chosen) {
@@ -323,17 +344,19 @@ pub fn Tenant.close_period(edit self, _at: Moment) -> ignorable Period {
     }
   }
 
-  // And no space is wasted. If the warm-up is over and the limit wasn't broken, a cutoff that
+  // And no space is wasted. If the warm-up is over and the limit wasn't broken, a tried cutoff that
   // always kept it is never passed over for a longer one, or for none.
   claim if @tuner.periods_closed >= @policy().warm_up and not result.broke_limit {
     every i, cutoff in @policy().cutoffs {
-      if @always_kept_limit(i) { @cutoff() is some(chosen) and chosen <= cutoff }
+      if @has_tried(cutoff) and @always_kept_limit(i) {
+        @cutoff() is some(chosen) and chosen <= cutoff
+      }
     }
   }
 
   claim identical(@items, old @items)
 
-  @tuner.close_period()
+  @tuner.close_period(Beginning { at, idle_age: items.longest_idle_age(@items, at) })
 }
 
 // Returns the items to move, and what each cutoff would save. It looks at every item. An item
@@ -415,6 +438,13 @@ fn Tenant.has_room_for(self, growth: Int) -> Bool { @total_bytes().checked_add(g
 pub spec fn Tenant.differs_only_at(self, id: Id, before: Tenant<Id>) -> Bool {
   every other: Id { other == id or @get(other) == before.get(other) }
 }
+
+// Whether the open period tries this cutoff, if it ends at this time.
+pub spec fn Tenant.is_trying(self, cutoff: Duration, end: Moment) -> Bool {
+  @tuner.beginning is some(began) and began.at < end and began.idle_age >= cutoff
+}
+
+pub spec fn Tenant.has_tried(self, cutoff: Duration) -> Bool { cutoff <= @tuner.tried_up_to() }
 
 // Whether every item that was pinned still is.
 spec fn Tenant.keeps_pins_of(self, before: Tenant<Id>) -> Bool {

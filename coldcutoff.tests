@@ -13,6 +13,16 @@ fn two_items() -> Tenant<Text> {
   tenant
 }
 
+// The same, once an older item has had every cutoff tried.
+fn two_items_after_trial() -> Tenant<Text> {
+  var tenant = two_items()
+  tenant.add("older", 1, hour(-9))
+  tenant.close_period(hour(-1))
+  tenant.close_period(hour(0))
+  tenant.remove("older")
+  tenant
+}
+
 fn bytes_of(tenant: Tenant<Text>) -> (Int, Int, Int) {
   (tenant.fast_bytes, tenant.slow_bytes, tenant.total_bytes())
 }
@@ -84,7 +94,7 @@ test "a slow item that's read in place stays slow" {
 }
 
 test "a use counts against each cutoff that its idle age reached, even across periods" {
-  var tenant = two_items()
+  var tenant = two_items_after_trial()
   tenant.record_access("a", hour(1))
   tenant.record_access("a", hour(3))
   expect tenant.close_period(hour(3)).recalls_by_cutoff == [2, 1, 0]
@@ -122,7 +132,7 @@ test "a recall counts once, whether its access is reported before it, after it o
 }
 
 test "the recall of an item that was moved early still holds the cutoff" {
-  var tenant = two_items()
+  var tenant = two_items_after_trial()
   tenant.record_access("a", hour(3))
   tenant.close_period(hour(3))
   tenant.record_move("a")
@@ -143,7 +153,7 @@ test "nothing is proposed before there's a cutoff, but the savings are shown" {
 }
 
 test "an item is proposed from the moment that it reaches the cutoff, until it has moved" {
-  var tenant = two_items()
+  var tenant = two_items_after_trial()
   tenant.close_period(hour(1))
   expect tenant.plan(hour(1) - 1us).moves.is_empty()
   expect tenant.plan(hour(1)).moves == ["a", "b"]
@@ -152,7 +162,7 @@ test "an item is proposed from the moment that it reaches the cutoff, until it h
 }
 
 test "an item that's used after a plan was made should no longer move" {
-  var tenant = two_items()
+  var tenant = two_items_after_trial()
   tenant.close_period(hour(5))
   plan = tenant.plan(hour(5))
   tenant.record_access("a", hour(5))
@@ -165,7 +175,10 @@ test "times at the ends of the clock's range are ordinary times" {
   tenant.add("future", 2, Moment.from_seconds(576_460_752_303))
   tenant.record_access("future", hour(0))
   expect tenant.close_period(hour(0)).recalls_by_cutoff == [0, 0, 0]
-  expect tenant.plan(hour(0)).moves == ["ancient"]
+  for seconds in [576_460_752_303, -576_460_752_303] {
+    tenant.close_period(Moment.from_seconds(seconds))
+    expect tenant.plan(hour(0)).moves == ["ancient"]
+  }
 }
 
 test "each alternative has its own savings and recalls" {
@@ -189,7 +202,7 @@ test "each alternative has its own savings and recalls" {
 }
 
 test "a pinned item is neither proposed nor counted as a saving, until it's unpinned" {
-  var tenant = two_items()
+  var tenant = two_items_after_trial()
   tenant.close_period(hour(8))
   tenant.pin("a", hour(8))
   expect tenant.plan(hour(9)).moves == ["b"]
@@ -211,7 +224,7 @@ test "a use of a pinned item only counts against cutoffs that it reached before 
 
 // Has a slow item, a pinned one, a cutoff, and a use in the open period.
 fn busy_tenant() -> Tenant<Text> {
-  var tenant = two_items()
+  var tenant = two_items_after_trial()
   tenant.close_period(hour(1))
   tenant.record_move("a")
   tenant.record_access("b", hour(2))
@@ -224,7 +237,8 @@ test "a tenant that's saved in the middle of a period reads back the same" {
   expect bytes.try_decode<Tenant<Text>>(bytes.encode(tenant)) == tenant
 }
 
-// No field has its default, so none can be lost unnoticed.
+// The first version gave this a cutoff, and then no field had its default, so none can be lost
+// unnoticed.
 fn seasoned_tenant() -> Tenant<Text> {
   var tenant = Tenant<Text>.new(Policy { ..policy, recall_limit: 2, window: 3, percentile: 50 })
   tenant.add("a", 100, hour(0))
@@ -241,7 +255,7 @@ fn seasoned_tenant() -> Tenant<Text> {
 }
 
 // Users hold bytes like these, so don't write them afresh to make the test pass.
-test "a tenant that the first version saved still reads back" {
+fn first_version_tenant() -> Tenant<Text> {
   hex = concat([
     "84f609e34c6951d65264416184b5b517b9a9e258e918641c00ecba8302e0c02d2f416284b5b517b9a9e258e9",
     "14001c00ecba8302c03b001864860b04bf348654c484429a7de2a103c48410d20ee202004302000085af16fb",
@@ -249,11 +263,23 @@ test "a tenant that the first version saved still reads back" {
     "00010000eb0300a493d600000000004827ad0100000000904e5a03000000011b00a493d60114",
   ])
 
-  expect bytes.try_decode<Tenant<Text>>(try codec.from_hex(hex)) == seasoned_tenant()
+  saved = codec.from_hex(hex) else panic("the sample is hex")
+  bytes.try_decode<Tenant<Text>>(saved) else panic("a saved tenant reads back")
+}
+
+test "a tenant that the first version saved still reads back" {
+  tenant = first_version_tenant()
+  same = seasoned_tenant()
+  expect tenant == Tenant { ..same, tuner: tenant.tuner }
+  expect tenant.policy() == same.policy() and tenant.recent_periods() == same.recent_periods()
+  expect tenant.tuner.periods_closed == 1 and tenant.tuner.recalls == 1
+  expect tenant.tuner.ages_at_use == same.tuner.ages_at_use
+  expect tenant.cutoff() == 1h and tenant.tuner.tried_up_to() == 1h
+  expect tenant.tuner.beginning is none
 }
 
 test "damaged data is refused, or else gives a tenant that works and adds up" {
-  saved = bytes.encode(each(busy_tenant(), seasoned_tenant()))
+  saved = bytes.encode(each(busy_tenant(), seasoned_tenant(), first_version_tenant()))
   for position in 0..saved.size {
     for bit in 0..8 {
       var damaged = copy saved
@@ -271,7 +297,7 @@ test "damaged data is refused, or else gives a tenant that works and adds up" {
 fn expect_sound(tenant: Tenant<Text>) {
   expect tenant.total_bytes() == tenant.items.values().sum(item => item.bytes)
   if tenant.plan(hour(9)).cutoff is some(cutoff) {
-    expect tenant.policy().cutoffs.has(cutoff)
+    expect tenant.policy().cutoffs.has(cutoff) and cutoff <= tenant.tuner.tried_up_to()
     expect tenant.tuner.periods_closed >= tenant.policy().warm_up
   }
 

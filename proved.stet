@@ -87,6 +87,14 @@ pub fn cutoff_of_young_tenant(
 
   var tenant = Tenant<Text>.new(policy)
   for report in reports {
+    invariant every id: Text {
+      if tenant.get(id) is some(item) { item.last_used >= start }
+    }
+
+    invariant every cutoff in tenant.policy().cutoffs {
+      if tenant.has_tried(cutoff) or tenant.is_trying(cutoff, now) { now - start > cutoff }
+    }
+
     if report is :add(_, _, last_used) and last_used < start { break }
     if report is :close_period(at) and at > now { break }
     apply(edit tenant, report) catch _ { continue }

@@ -22,3 +22,22 @@ pub fn Item.mark_used(edit self, at: Moment) -> Duration {
   @last_used = max(@last_used, at)  // A late report mustn't make the item look idler than it is.
   age
 }
+
+// The longest that an unpinned item has been idle, in either tier. If none has been idle at all,
+// that's zero, which reaches no cutoff.
+pub fn longest_idle_age<Id: Key>(items: Map<Id, Item>, now: Moment) -> Duration {
+  claim every id: Id {
+    if items.get(id) is some(item) and item.pinned_since is none { now - item.last_used <= result }
+  }
+
+  claim result == 0s or any id: Id {
+    items.get(id) is some(item) and item.pinned_since is none and now - item.last_used == result
+  }
+
+  var longest = 0s
+  for _, item in items {
+    if not item.is_pinned() { longest = max(longest, item.idle_age(now)) }
+  }
+
+  longest
+}

@@ -28,6 +28,10 @@ pub data Period {
   recalls_by_cutoff: List<Int>,
 }
 
+// When a period began, and the longest that an unpinned item had been idle by then. The period
+// tries the cutoffs up to that age, so long as it ends later.
+pub data Beginning { at: Moment, idle_age: Duration }
+
 pub type Tuner {
   pub readonly policy: Policy,
   // With no cutoff nothing moves, so none counts as longer than any other.
@@ -35,7 +39,10 @@ pub type Tuner {
   // The periods in the window, oldest first.
   pub readonly recent: List<Period> = [],
   pub readonly periods_closed: Count = 0,
-  // These two are for the period that's open.
+  // Read this by `tried_up_to`. It's none until a period has been closed with a time.
+  tried_age: Duration? = none,
+  // These three are for the period that's open.
+  pub readonly beginning: Beginning? = none,
   pub readonly recalls: Count = 0,
   pub readonly ages_at_use: Histogram,
 }
@@ -47,6 +54,9 @@ pub type Tuner {
   claim if @cutoff is some(cutoff) {
     @policy.cutoffs.has(cutoff) and @periods_closed >= @policy.warm_up
   }
+  // The cutoff in force has always been tried.
+  claim if @cutoff is some(cutoff) and @tried_age is some(age) { cutoff <= age }
+  claim (@tried_age is none) == (@beginning is none)
   // No count is negative, and a longer cutoff never has more recalls than a shorter one.
   claim every period in @recent {
     period.recalls >= 0 and every i, recalls in period.recalls_by_cutoff {
@@ -60,6 +70,11 @@ pub fn Tuner.new(policy: Policy) -> Tuner {
   Tuner { policy, ages_at_use: Histogram.new(policy.cutoffs) }
 }
 
+// The cutoffs up to this age have been tried, and no others. Earlier versions didn't save it, so
+// the cutoff that they saved stands in for it. An `upgrade` couldn't do that, since it isn't run on
+// a tenant inside a caller's own record unless that record says `is_saved`.
+pub fn Tuner.tried_up_to(self) -> Duration { @tried_age else @cutoff else 0s }
+
 // Counts a use that would have been a recall under any cutoff of up to this age.
 pub fn Tuner.count_use(edit self, age: Duration) { @ages_at_use.add(age, 1) }
 
@@ -67,7 +82,7 @@ pub fn Tuner.count_recall(edit self) { @recalls = count.add(@recalls, 1) }
 
 pub fn Tuner.set_recall_limit(edit self, limit: Count) { @policy.recall_limit = limit }
 
-pub fn Tuner.close_period(edit self) -> Period {
+pub fn Tuner.close_period(edit self, next: Beginning) -> Period {
   claim @policy == old @policy and @periods_closed == old @periods_closed + 1
 
   // The period holds what was counted, and joins the window. The next one starts from nothing.
@@ -78,6 +93,14 @@ pub fn Tuner.close_period(edit self) -> Period {
   }
 
   claim @recent == (old @recent + [result])[max(0, old @recent.size + 1 - @policy.window)..]
+
+  claim @beginning == next
+  claim @tried_up_to()
+    == if old @beginning is some(began) and began.at < next.at {
+      max((old self).tried_up_to(), began.idle_age)
+    } else {
+      (old self).tried_up_to()
+    }
 
   // The new cutoff is one that's allowed, and no shorter one is.
   claim if @cutoff is some(chosen) {
@@ -94,6 +117,11 @@ pub fn Tuner.close_period(edit self) -> Period {
     recalls_by_cutoff: @ages_at_use.totals(),
   }
 
+  var tried = @tried_up_to()
+  if @beginning is some(began) and began.at < next.at { tried = max(tried, began.idle_age) }
+  @tried_age = tried
+
+  @beginning = next
   @recalls = 0
   @ages_at_use = Histogram.new(@policy.cutoffs)
   @periods_closed = count.add(@periods_closed, 1)
@@ -113,7 +141,7 @@ fn Tuner.next_cutoff(self, latest: Period) -> Duration? {
   // under an earlier, shorter cutoff. If there's no cutoff now, any cutoff would be shorter.
   floor = if latest.broke_limit { try @cutoff } else { 0s }
   for position, cutoff in @policy.cutoffs {
-    if cutoff >= floor and @is_cautious(position, latest) { return cutoff }
+    if floor <= cutoff <= @tried_up_to() and @is_cautious(position, latest) { return cutoff }
   }
 
   none
@@ -139,6 +167,7 @@ pub spec fn Tuner.allows(self, position: Int, latest: Period, previous: Duration
   is_no_shorter = previous is some(age) and @policy.cutoffs[position] >= age
 
   @periods_closed >= @policy.warm_up
+    and @policy.cutoffs[position] <= @tried_up_to()
     and latest.recalls_by_cutoff[position] <= limit
     and breaches * 100 <= @recent.size * (100 - @policy.percentile)
     and (latest.recalls <= limit or is_no_shorter)

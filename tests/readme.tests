@@ -7,11 +7,19 @@ import tasks
 const policy = Policy { cutoffs: [1h, 6h, 24h], recall_limit: 0 }
 const start = Moment.epoch()
 
+// Holds an item that's old enough to try every cutoff, from the second period on.
+fn tenant_with_archive(settings: Policy) -> Tenant<Text> {
+  var tenant = Tenant<Text>.new(settings)
+  tenant.add("archive", 1, start - 10_000h)
+  tenant
+}
+
 test "the example moves the backup, and keeps the notes" {
   var tenant = Tenant<Text>.new(Policy { ..policy, warm_up: 1 })
   tenant.add("backup.tar", 9000, start)
   tenant.add("notes.txt", 40, start)
   tenant.record_access("notes.txt", start + 4h)
+  tenant.close_period(start + 7h)
   tenant.close_period(start + 8h)
 
   plan = tenant.plan(start + 8h)
@@ -26,7 +34,7 @@ test "the defaults are a window of 30, a percentile of 100 and a warm-up of 7" {
 }
 
 test "by default, the first cutoff comes with the seventh period" {
-  var tenant = Tenant<Text>.new(policy)
+  var tenant = tenant_with_archive(policy)
   for n in 1..=7 {
     expect tenant.cutoff() is none
     tenant.close_period(start + n * 1h)
@@ -36,7 +44,7 @@ test "by default, the first cutoff comes with the seventh period" {
 }
 
 test "by default, a single busy period holds the cutoff for 30 periods" {
-  var tenant = Tenant<Text>.new(policy)
+  var tenant = tenant_with_archive(policy)
   for n in 1..=30 { tenant.close_period(start + n * 1m) }
   tenant.add("report", 1, start)
   tenant.record_access("report", start + 6h)
@@ -88,22 +96,25 @@ test "a number can reach the end of its range, and panics beyond it" {
 test "a limit, a window and a warm-up can be as large as an Int" {
   most = Int.max_value()
   largest = Policy { ..policy, recall_limit: most, window: most, warm_up: most }
-  var tenant = Tenant<Text>.new(Policy { ..largest, recall_limit: 0 })
+  var tenant = tenant_with_archive(Policy { ..largest, recall_limit: 0 })
   tenant.set_recall_limit(most)
   tenant.close_period(start)
+  tenant.close_period(start + 1h)
   expect tenant.policy() == largest and tenant.cutoff() is none
 }
 
 test "there can be a cutoff for every minute of a year" {
   cutoffs = List.filled_by(365 * 24 * 60, i => (i + 1) * 1m)
-  var tenant = Tenant<Text>.new(Policy { ..policy, cutoffs, warm_up: 1 })
+  var tenant = tenant_with_archive(Policy { ..policy, cutoffs, warm_up: 1 })
+  tenant.close_period(start)
   tenant.add("report", 1, start)
   tenant.record_access("report", start + 8000h)
   tenant.close_period(start + 8000h)
   expect tenant.plan(start + 8000h).cutoff == 8000h + 1m
 }
 
-// Of 100 files, five are read each noon, in turn. So each is idle for 20 days at a time.
+// Of 100 files, five are read each noon, in turn. So each is idle for 20 days at a time. One more
+// is never read, and so tries the longer cutoff.
 fn days_over_the_limit(warm_up: Int, knows_last_use: Bool) -> Int {
   day = 24h
   var tenant = Tenant<Int>.new(Policy { cutoffs: [7 * day, 30 * day], recall_limit: 1, warm_up })
@@ -111,6 +122,8 @@ fn days_over_the_limit(warm_up: Int, knows_last_use: Bool) -> Int {
     first_read = start + (file / 5) * day + 12h
     tenant.add(file, 1, if knows_last_use { first_read - 20 * day } else { start })
   }
+
+  tenant.add(100, 1, start)
 
   var breaches = 0
   for today in 0..60 {
@@ -129,16 +142,16 @@ fn days_over_the_limit(warm_up: Int, knows_last_use: Bool) -> Int {
   breaches
 }
 
-test "a cutoff that no item has reached yet looks safe, unless the warm-up outlasts it" {
-  // NOTES.md has an open question about this first result.
-  expect days_over_the_limit(warm_up: 7, knows_last_use: false) == 13
+test "a steady load keeps the limit, even if the warm-up is short and the files' ages are unknown" {
+  expect days_over_the_limit(warm_up: 7, knows_last_use: false) == 0
   expect days_over_the_limit(warm_up: 31, knows_last_use: false) == 0
   expect days_over_the_limit(warm_up: 7, knows_last_use: true) == 0
 }
 
 test "an item's uses that arrive out of order can get too short a cutoff chosen" {
   (hours, cutoff) = each(([3, 6, 9, 12], 6h), ([12, 9, 6, 3], 1h))
-  var tenant = Tenant<Text>.new(Policy { ..policy, recall_limit: 1, warm_up: 1 })
+  var tenant = tenant_with_archive(Policy { ..policy, recall_limit: 1, warm_up: 1 })
+  tenant.close_period(start)
   tenant.add("log", 1, start)
   for hour in hours { tenant.record_access("log", start + hour * 1h) }
   tenant.close_period(start + 12h)
