@@ -402,6 +402,8 @@ pub fn Tenant.plan(self, now: Moment) -> Plan<Id> {
     }
   }
 
+  claim every other in result.alternatives { other.is_tried == @has_tried(other.cutoff) }
+
   Plan {
     cutoff: @cutoff(),
     moves: if @cutoff() is some(cutoff) { planning.moves(@items, cutoff, now) } else { [] },

@@ -14,6 +14,8 @@ pub data Plan<Id: Owned> {
 
 pub data Alternative {
   cutoff: Duration,
+  // Whether a period has tried it. Until then it can't be chosen, however few recalls it shows.
+  is_tried: Bool,
   // The size of the unpinned items that have been idle this long, whether or not they've moved.
   saved_bytes: Int,
   // The part of that which is still in fast storage.
@@ -71,6 +73,7 @@ pub fn alternatives<Id: Key>(items: Map<Id, Item>, tuner: Tuner, now: Moment) ->
     recalls = tuner.recent.map(period => period.recalls_by_cutoff[i])
     Alternative {
       cutoff: cutoffs[i],
+      is_tried: cutoffs[i] <= tuner.tried_up_to(),
       saved_bytes: saved[i],
       bytes_to_move: to_move[i],
       latest_recalls: recalls.last(),

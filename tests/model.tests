@@ -89,6 +89,7 @@ fn Model.alternative(self, cutoff: Int) -> Alternative {
   recalls = @recent_recalls(cutoff)
   Alternative {
     cutoff: cutoff * 1h,
+    is_tried: @tried.has(cutoff),
     saved_bytes: cold.sum(entry => entry.bytes),
     bytes_to_move: cold.filter(entry => not entry.is_slow).sum(entry => entry.bytes),
     latest_recalls: recalls.last(),
