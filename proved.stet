@@ -75,6 +75,36 @@ pub fn moves_after_access(
   tenant.plan(now).moves
 }
 
+pub fn run_period(edit tenant: Tenant<Text>, start: Moment, reports: [Report], end: Moment) {
+  // A period tries just the cutoffs that an unpinned item had reached at the close that began it,
+  // whatever is reported during it, and none unless it ends later. What was tried stays tried.
+  claim every cutoff in (old tenant).policy().cutoffs {
+    was_tried = (old tenant).has_tried(cutoff) or (old tenant).is_trying(cutoff, start)
+    was_reached = any id: Text {
+      (old tenant).get(id) is some(item)
+        and item.pinned_since is none
+        and start - item.last_used >= cutoff
+    }
+
+    tenant.has_tried(cutoff) == (was_tried or (was_reached and start < end))
+  }
+
+  tenant.close_period(start)
+  spec begun = tenant
+  for report in reports {
+    invariant tenant.policy().cutoffs == begun.policy().cutoffs
+    invariant every cutoff in begun.policy().cutoffs {
+      tenant.has_tried(cutoff) == begun.has_tried(cutoff)
+        and tenant.is_trying(cutoff, end) == begun.is_trying(cutoff, end)
+    }
+
+    if report is :close_period(_) { break }
+    apply(edit tenant, report) catch _ { continue }
+  }
+
+  tenant.close_period(end)
+}
+
 pub fn cutoff_of_young_tenant(
   policy: Policy,
   start: Moment,
