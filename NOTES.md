@@ -31,3 +31,5 @@
 - A cutoff's savings leave out pinned items, and include cold items that have already moved.
 - A new recall limit takes effect when the open period closes, and the whole window is then judged by it.
 - A tenant's total can't be more than 2^63 - 1 bytes. An item can be of 0 bytes.
+- A tenant that was saved before closes had a time keeps its cutoff. That one and the shorter ones count as tried, and if it has none, none do. Its open period has no known beginning, and tries nothing.
+- A close is accepted with any time, and the next period begins then, even if that's earlier than the last close.

@@ -15,8 +15,8 @@ fn main() {
   tenant.add("backup.tar", 9000, start)
   tenant.add("notes.txt", 40, start)
   tenant.record_access("notes.txt", start + 4h)  // A recall, had the cutoff been an hour.
-  tenant.close_period(start + 7h)                // The backup has been idle for over six hours,
-  tenant.close_period(start + 8h)                // so this period tries that cutoff, and it's chosen.
+  tenant.close_period(start + 7h)                // By now, the backup has been idle for six hours.
+  tenant.close_period(start + 8h)                // So this period tries that cutoff, and it's chosen.
 
   plan = tenant.plan(start + 8h)
   for name in plan.moves {
@@ -43,16 +43,18 @@ demo/main.stet runs two tenants for a month. Build it with `stet build demo/main
 | `record_access(id, at)` | Reports a use. The item stays in its tier. |
 | `record_move(id)`, `record_recall(id, at)` | Report that an item went to slow storage, or was fetched back. |
 | `pin(id, at)`, `unpin(id)` | Keep an item from being proposed, or release it. |
-| `close_period(at)` | Chooses the next cutoff, and returns the recalls that each cutoff would have caused. Call it at a steady interval, such as daily. |
-| `plan(now)` | Returns the items to move, and each cutoff's savings and recalls. |
+| `close_period(at)` | Ends a period at that time, and begins the next. It chooses the next cutoff, and returns the recalls that each cutoff would have caused. Call it at a steady interval, such as daily. |
+| `plan(now)` | Returns the items to move, and each cutoff's savings, its recalls and whether it `is_tried`. |
 | `should_move(id, now)` | Checks one item again. Use it if items may be used or pinned while you carry out a plan. |
 | `set_recall_limit(limit)` | Changes the limit, and keeps the history. |
 | `cutoff()`, `policy()`, `recent_periods()`, `get(id)`, `item_count()`, `fast_bytes`, `slow_bytes`, `total_bytes()` | Read the state. |
 
-A report that can't be right, such as the recall of a fast item, fails with a `Refusal`. To keep a tenant across a restart, save `bytes.encode(tenant)`, and read it with `bytes.try_decode<Tenant<Text>>(saved)`.
+A report that can't be right, such as the recall of a fast item, fails with a `Refusal`. To keep a tenant across a restart, save `bytes.encode(tenant)`, and read it with `bytes.try_decode<Tenant<Text>>(saved)`. What an earlier version saved reads back too, but that version can't read what this one saves.
 
 ## How the cutoff is chosen
-Each use goes into a histogram, by how long its item had been idle. It would have been a recall under every cutoff up to that age, supposing that items move as soon as they reach the cutoff. When a period closes, the package takes the shortest cutoff that would have kept the limit in that period and in enough recent ones. If the reported recalls broke the limit, it leaves out those shorter than the cutoff in force. If none is left, there's no cutoff, and nothing is proposed.
+Each use goes into a histogram, by how long its item had been idle. It would have been a recall under every cutoff up to that age, supposing that items move as soon as they reach the cutoff. When a period closes, the package takes the shortest tried cutoff that would have kept the limit in that period and in enough recent ones. If the reported recalls broke the limit, it leaves out those shorter than the cutoff in force. If none is left, there's no cutoff, and nothing is proposed.
+
+A cutoff that no item has reached yet shows no recalls, so it has to be tried first. A period *tries* a cutoff if, at the close that began it, an unpinned item in either tier had already been idle that long. The cutoff counts as tried from that period's close, even in the warm-up, and stays tried for good. A tenant's first period tries nothing, and nor does one that doesn't end later than it began. To have savings start sooner, give `add` an old item's real last use.
 
 | Policy field | Default | Meaning |
 |-|-|-|
@@ -64,9 +66,9 @@ Each use goes into a histogram, by how long its item had been idle. It would hav
 
 A pattern that hasn't been seen yet can still break the limit. So make `window` and `warm_up` cover your longest cycle, such as a monthly report.
 
-A cutoff that no item has reached yet shows no recalls, so it looks safe even if it isn't. Under a steady load, that can move most of a new tenant's items too soon, and their recalls go on after the cutoff has grown. So give `add` an old item's real last use. If you don't know it, or the items are all new, make `warm_up` last at least one period longer than your longest cutoff.
+Trying a cutoff can't foresee everything. One old item is enough to try it for thousands of new ones, and a bulk load meets the cutoff that's already in force. Either can move many items too soon, and their recalls go on after the cutoff has grown.
 
-Only `plan` looks at every item. Ten million items with Int ids and 255 cutoffs took 700 MB, 0.2 µs for an access and 0.4 s for a plan.
+Only `plan` and `close_period` look at every item. Ten million items with Int ids and 255 cutoffs took 700 MB, 0.2 µs for an access, 0.03 s for a close and 0.4 s for a plan.
 
 ## What's proved
 These are proved of the calls that you make on a `Tenant`.
@@ -75,8 +77,10 @@ These are proved of the calls that you make on a `Tenant`.
 - A period that breaks the recall limit never shortens the cutoff, or sets one if there was none. If the cutoff in force would have broken the limit, it's given up for a longer one or for none.
 - Fast and slow bytes are each exact, and add up to the tenant's total.
 - Each use counts once against every cutoff that its item had reached, and against no other. Closing a period returns exactly those counts and the reported recalls, and adds just that period to `recent_periods()`.
-- Closing a period sets the shortest cutoff that the rule above allows, and nothing else changes the cutoff. It's always one of the policy's, and there's none during the warm-up.
-- A plan shows each cutoff's exact savings, and its recalls in the latest period and the worst recent one.
+- A period tries exactly the cutoffs that the rule above says, whatever is reported during it. A new tenant has tried none, and a tried cutoff stays tried.
+- The cutoff in force has always been tried. If none of a new tenant's items dates from before some time, a cutoff isn't chosen until more than that cutoff has passed since.
+- Closing a period sets the shortest tried cutoff that the rule above allows, and nothing else changes the cutoff. It's always one of the policy's, and there's none during the warm-up.
+- A plan shows each cutoff's exact savings, whether it has been tried, and its recalls in the latest period and the worst recent one.
 - A valid report is accepted, and changes no other item. A refused one gives the right reason, and changes nothing. Only `set_recall_limit` changes the policy.
 - A saved tenant reads back the same.
 - Adding, resizing, removing, pinning, unpinning, reporting a move and planning never panic, if their sizes aren't negative. Reporting an access or a recall and closing a period can only panic where they add to a count.
@@ -87,8 +91,8 @@ These are proved of the calls that you make on a `Tenant`.
 - They suppose that memory doesn't run out.
 
 ### Only tested
-The defaults, the ranges of a policy's fields, that a count can reach 2^63 - 1, the text of each refusal, the example's results, the demo, and that a tenant saved by the first version still reads back. The tests also compare the whole package with a model that runs a separate storage under every cutoff, with windows of up to 120 periods.
+The defaults, the ranges of a policy's fields, that a count can reach 2^63 - 1, the text of each refusal, the example's results, the demo, and that a tenant saved by an earlier version still reads back, with the right cutoffs counted as tried. The tests also compare the whole package with a model that runs a separate storage under every cutoff, with windows of up to 120 periods.
 
 ### Checked at run time
 - A negative size or an invalid policy panics. So does a count of uses, recalls or periods that passes 2^63 - 1.
-- `bytes.try_decode` returns none for a tenant whose bytes don't add up, whose cutoff isn't one of its policy's or comes before the warm-up is over, or whose history has a negative count or more recalls for a longer cutoff. There's no checksum, so other damage can get through, such as a changed last use that gets a busy item proposed. Add one if your storage may damage data.
+- `bytes.try_decode` returns none for a tenant whose bytes don't add up, whose cutoff isn't one of its policy's, hasn't been tried or comes before the warm-up is over, or whose history has a negative count or more recalls for a longer cutoff. There's no checksum, so other damage can get through, such as a changed last use that gets a busy item proposed. Add one if your storage may damage data.

@@ -157,3 +157,17 @@ test "an item's uses that arrive out of order can get too short a cutoff chosen"
   tenant.close_period(start + 12h)
   expect tenant.cutoff() == cutoff
 }
+
+test "one old item tries a cutoff for many new ones, even if they're loaded after it's in force" {
+  var tenant = tenant_with_archive(Policy { ..policy, warm_up: 1 })
+  is_loaded_first = each(true, false)
+  if is_loaded_first { load(edit tenant) }
+  tenant.close_period(start + 1m)
+  tenant.close_period(start + 2m)
+  if not is_loaded_first { load(edit tenant) }
+  expect tenant.plan(start + 1h).moves.size == 2001
+}
+
+fn load(edit tenant: Tenant<Text>) {
+  for n in 0..2000 { tenant.add("file {n}", 1, start) }
+}
