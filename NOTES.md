@@ -1,12 +1,7 @@
 # Notes
 
 ## Open questions about the spec
-- **What does the recall limit count?** We take it to be a number of recalls for one tenant in one period, whatever the items' sizes. The caller decides how long a period is, by closing it.
-- **What is "every possible cutoff"?** We take it to be a list that the caller gives, of any length. Those are also the edges of the histograms' buckets, so no count is an estimate.
-- **How cautious is "cautious"?** By default, the cutoff has to have kept the limit in every recent period. The caller can ask for a smaller share of them, but the latest period always counts.
-- **Is an access to a slow item a recall?** Not by itself, since some storage can be read in place. The spec lists accesses and recalls apart, so an item is slow until its recall is reported.
-- **Can one item's accesses be reported out of order?** They're accepted, and can't get a recently used item proposed. But only the last use is kept, so the recalls can then be off either way: uses at hours 0, 9 and 4 count as one gap of 9 hours, and not as gaps of 4 and 5. So the cutoff can come out too short, and one use that's dated far in the future hides all of its item's uses until then. The alternatives are to refuse a late access, or to keep every use until its period closes, at a cost in memory.
-- **Should saved data have a checksum?** It has none, so that's left to the caller's storage. One flipped bit can change a last use and get a busy item proposed, and a forged count near 2^63 reads back and then panics. The alternative is a `save` and a `load` that check the data, in a new format.
+None.
 
 ## Rules that must always hold
 1. An item that I've pinned is never proposed.
@@ -14,18 +9,23 @@
 3. A period that breaks my recall limit never shortens the cutoff.
 4. My fast and slow bytes always add up to the exact total of my items.
 5. The cutoff saves as much space as my limit allows: it would have kept my limit as my policy asks, and no shorter one that's tried and allowed would have.
-6. The recalls and the space that I'm shown for each cutoff are exact. The open question on order says how a late access counts.
+6. The recalls and the space that I'm shown for each cutoff are exact. For the recalls, each item's uses have to arrive in order.
 7. A report that's refused changes nothing.
 8. The cutoff in force is one of my policy's, and there's none during the warm-up, even if my tenant was read from damaged data.
 9. A tenant that I've saved, in this version or an earlier one, reads back with nothing lost.
 10. The cutoff in force has always been tried.
 
 ## Other rules
+- The limit counts one tenant's recalls in one period, whatever their sizes.
+- The possible cutoffs are the caller's list, of any length.
+- By default, a cutoff has to have kept the limit in every recent period. The caller can ask for a smaller share of them, but the latest always counts.
+- An access to a slow item is no recall by itself. The item is slow until its recall is reported.
+- Saved data has no checksum. That's left to the caller's storage.
 - An item that has been idle for exactly the cutoff is cold. A period with exactly the limit's recalls keeps the limit.
 - An item counts as fast, and is proposed again, until its move is reported.
 - The move of any fast item can be reported, even a pinned one or one that wasn't proposed.
 - A recall is also a use. If its access is reported too, with the same time, the two count once. A resize isn't a use.
-- An access that's dated before the item's last use changes nothing. So an item whose use is dated in the future isn't proposed until a cutoff after that date.
+- An access that's dated before the item's last use is accepted, and changes nothing. So an item whose use is dated in the future isn't proposed until a cutoff after that date.
 - Pins don't nest, and don't reset an item's idle age or bring it back from slow storage.
 - A use of a pinned item counts only against the cutoffs that the item reached before it was pinned.
 - A cutoff's savings leave out pinned items, and include cold items that have already moved.

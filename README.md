@@ -86,7 +86,7 @@ These are proved of the calls that you make on a `Tenant`.
 - Adding, resizing, removing, pinning, unpinning, reporting a move and planning never panic, if their sizes aren't negative. Reporting an access or a recall and closing a period can only panic where they add to a count.
 
 ### Where the proofs stop
-- They're about what you report. An access that arrives after a later one of the same item counts against no cutoff, which can get too short a cutoff chosen. So report each item's uses in order.
+- They're about what you report. An access that arrives after a later one of the same item counts against no cutoff, which can get too short a cutoff chosen. So report each item's uses in order. Check their times too: a use that's dated far ahead hides that item's uses until then.
 - Each is checked with Int ids, Text ids or both. The code is the same for every type.
 - They suppose that memory doesn't run out.
 

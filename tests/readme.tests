@@ -158,6 +158,17 @@ test "an item's uses that arrive out of order can get too short a cutoff chosen"
   expect tenant.cutoff() == cutoff
 }
 
+test "a use that's dated far ahead hides its item's uses until then" {
+  var tenant = Tenant<Text>.new(policy)
+  tenant.add("log", 1, start)
+  tenant.record_access("log", start + 1000h)
+  tenant.close_period(start + 1h)
+  tenant.record_access("log", start + 500h)
+  expect tenant.close_period(start + 500h).recalls_by_cutoff == [0, 0, 0]
+  tenant.record_access("log", start + 1006h)
+  expect tenant.close_period(start + 1006h).recalls_by_cutoff == [1, 1, 0]
+}
+
 test "one old item tries a cutoff for many new ones, even if they're loaded after it's in force" {
   var tenant = tenant_with_archive(Policy { ..policy, warm_up: 1 })
   is_loaded_first = each(true, false)
