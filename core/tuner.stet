@@ -56,6 +56,7 @@ pub type Tuner {
   }
   // The cutoff in force has always been tried.
   claim if @cutoff is some(cutoff) and @tried_age is some(age) { cutoff <= age }
+  // A close sets both of these, so saved data that has just one is damaged.
   claim (@tried_age is none) == (@beginning is none)
   // No count is negative, and a longer cutoff never has more recalls than a shorter one.
   claim every period in @recent {
