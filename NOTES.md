@@ -6,19 +6,20 @@ None.
 ## Rules that must always hold
 1. An item that I've pinned is never proposed.
 2. An item that I've used more recently than the cutoff is never proposed.
-3. A period that breaks my recall limit never shortens the cutoff.
+3. A period that breaks my recall limit never shortens the cutoff and never lowers the floor.
 4. My fast and slow bytes always add up to the exact total of my items.
-5. The cutoff saves as much space as my limit allows: it would have kept my limit as my policy asks, and no shorter one that's tried and allowed would have.
-6. The recalls and the space that I'm shown for each cutoff are exact. For the recalls, each item's uses have to arrive in order.
+5. The pair that a close chooses is from my policy, has been tried, and would have kept my limit as my policy asks. No other allowed pair had larger savings at that close.
+6. The recalls and the space that I'm shown for each pair are exact. For the recalls, each item's uses have to arrive in order.
 7. A report that's refused changes nothing.
-8. The cutoff in force is one of my policy's, and there's none during the warm-up, even if my tenant was read from damaged data.
+8. The pair in force is one of my policy's, and there's none during the warm-up, even if my tenant was read from damaged data.
 9. A tenant that I've saved, in this version or an earlier one, reads back with nothing lost.
-10. The cutoff in force has always been tried.
+10. The pair in force has always been tried.
+11. An item that's smaller than the floor in force is never proposed.
 
 ## Other rules
 - The limit counts one tenant's recalls in one period, whatever their sizes.
-- The possible cutoffs are the caller's list, of any length.
-- By default, a cutoff has to have kept the limit in every recent period. The caller can ask for a smaller share of them, but the latest always counts.
+- The possible cutoffs and floors are the caller's lists, of any length.
+- By default, a pair has to have kept the limit in every recent period. The caller can ask for a smaller share of them, but the latest always counts.
 - An access to a slow item is no recall by itself. The item is slow until its recall is reported.
 - Saved data has no checksum. That's left to the caller's storage.
 - An item that has been idle for exactly the cutoff is cold. A period with exactly the limit's recalls keeps the limit.
@@ -28,8 +29,10 @@ None.
 - An access that's dated before the item's last use is accepted, and changes nothing. So an item whose use is dated in the future isn't proposed until a cutoff after that date.
 - Pins don't nest, and don't reset an item's idle age or bring it back from slow storage.
 - A use of a pinned item counts only against the cutoffs that the item reached before it was pinned.
-- A cutoff's savings leave out pinned items, and include cold items that have already moved.
+- A pair's savings leave out pinned items, and include cold items that have already moved, however small.
+- A use of a fast item that's smaller than every floor counts against no pair, but is still its last use.
 - A new recall limit takes effect when the open period closes, and the whole window is then judged by it.
 - A tenant's total can't be more than 2^63 - 1 bytes. An item can be of 0 bytes.
 - A tenant that was saved before closes had a time keeps its cutoff. That one and the shorter ones count as tried, and if it has none, none do. Its open period has no known beginning, and tries nothing.
+- A tenant that was saved before there were floors has just the floor 0.
 - A close is accepted with any time, and the next period begins then, even if that's earlier than the last close.
