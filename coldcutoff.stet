@@ -8,6 +8,7 @@ pub module
 
 import bytes { Bytes }
 import ./core/count
+import ./core/floors
 import ./core/histogram { Histogram }
 import ./core/item as items
 import ./core/plan as planning { cold_bytes, due_bytes }
@@ -17,6 +18,7 @@ pub type Alternative = planning.Alternative
 pub type ByteCount = items.ByteCount
 pub type Count = tuning.Count
 pub type Cutoffs = histogram.Cutoffs
+pub type Floors = floors.Floors
 pub type Item = items.Item
 pub type Period = tuning.Period
 pub type Plan<Id: Owned> = planning.Plan<Id>
@@ -242,7 +244,7 @@ pub fn Tenant.record_access(edit self, id: read Id, at: Moment) fails Refusal {
   claim if (old self).get(id) is some(was) { counted_use(old @tuner, @tuner, was, at) }
 
   edit item = @items.get(id) else fail :unknown_item
-  @tuner.count_use(item.mark_used(at))
+  record_use(edit @tuner, edit item, at)
 }
 
 // Reports that an item was fetched back to fast storage. That's a use of it too, or it would be
@@ -267,7 +269,7 @@ pub fn Tenant.record_recall(edit self, id: read Id, at: Moment) fails Refusal {
 
   edit item = @items.get(id) else fail :unknown_item
   if item.tier is :fast { fail :already_fast }
-  @tuner.count_use(item.mark_used(at))
+  record_use(edit @tuner, edit item, at)
   @tuner.count_recall()
   item.tier = :fast
   @slow_bytes -= item.bytes
@@ -432,6 +434,11 @@ pub fn Tenant.set_recall_limit(edit self, limit: Count) {
   claim identical(@items, old @items)
 
   @tuner.set_recall_limit(limit)
+}
+
+fn record_use(edit tuner: Tuner, edit item: Item, at: Moment) {
+  age = item.mark_used(at)
+  if item.top_level(tuner.policy.floors) is some(top) { tuner.count_use(age, top) }
 }
 
 fn Tenant.has_room_for(self, growth: Int) -> Bool { @total_bytes().checked_add(growth) is not none }

@@ -58,6 +58,37 @@ pub fn Histogram.totals(self) -> List<Int> {
   totals
 }
 
+// Takes a *band* for each floor, which is a histogram of what that floor covers and no higher one
+// does. So an age is only added once, however many floors there are. Returns each floor's totals,
+// which take in the bands above its own.
+pub fn totals_by_floor(bands: [Histogram], cutoffs: Cutoffs) -> List<List<Int>> {
+  proved require every band in bands { band.cutoffs == cutoffs }
+  claim result.size == bands.size
+  claim every level, totals in result {
+    totals.size == cutoffs.size and every i, total in totals { total == reaching(bands, level, i) }
+  }
+
+  var rows = bands.map(band => band.totals())
+  for level in reverse 1..bands.size {
+    rows[level - 1] =
+      List.filled_by(cutoffs.size, i => count.add(rows[level - 1][i], rows[level][i]))
+  }
+
+  rows
+}
+
+// The total weight that the floor at this level covers, and that reaches the cutoff at this
+// position.
+pub spec fn reaching(bands: [Histogram], level: Int, position: Int) -> Int {
+  require 0 <= level <= bands.size
+
+  bands[level..].sum(band => if 0 <= position < band.cutoffs.size {
+    band.reaching(position)
+  } else {
+    0
+  })
+}
+
 // The total weight of the ages that reach the cutoff at this position.
 pub spec fn Histogram.reaching(self, position: Int) -> Int {
   require 0 <= position < @cutoffs.size

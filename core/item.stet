@@ -1,5 +1,7 @@
 // What's known about one page, file or row.
 
+import ./floors { Floors }
+
 pub type ByteCount = Int where it >= 0
 pub type Tier = fast | slow
 
@@ -8,6 +10,21 @@ pub data Item { bytes: ByteCount, tier: Tier, last_used: Moment, pinned_since: M
 pub fn Item.is_pinned(self) -> Bool { @pinned_since is not none }
 
 pub fn Item.idle_age(self, now: Moment) -> Duration { now - @last_used }
+
+// Raising the floor brings nothing back, so every floor covers a slow item.
+pub spec fn Item.is_covered_by(self, floor: Int) -> Bool { @bytes >= floor or @tier is :slow }
+
+// The level of the highest floor that covers the item, if any does.
+pub fn Item.top_level(self, floors: Floors) -> Int? {
+  claim if result is some(top) { 0 <= top < floors.size }
+  claim every level, floor in floors {
+    @is_covered_by(floor) == (result is some(top) and level <= top)
+  }
+
+  if @tier is :slow { return floors.size - 1 }
+  covering = floors.partition_point(floor => floor <= @bytes)
+  if covering > 0 { covering - 1 } else { none }
+}
 
 pub fn Item.should_move(self, cutoff: Duration, now: Moment) -> Bool {
   @tier is :fast and not @is_pinned() and @idle_age(now) >= cutoff

@@ -2,12 +2,15 @@
 
 import bytes { Bytes }
 import ./count
+import ./floors { Floors }
 import ./histogram { Cutoffs, Histogram }
 
 pub type Count = Int where it >= 0
 
 pub data Policy {
   cutoffs: Cutoffs,
+  // An item that's smaller than the floor in force stays in fast storage.
+  floors: Floors = [0],
   // The most recalls that one period may have.
   recall_limit: Count,
   // How many of the latest periods the cutoff is chosen from.
@@ -24,14 +27,26 @@ pub data Period {
   // How many recalls were reported, and whether that was more than the limit.
   recalls: Int,
   broke_limit: Bool,
-  // How many recalls each of the policy's cutoffs would have caused, in the same order.
+  // How many recalls each of the policy's cutoffs would have caused with the lowest floor, in the
+  // same order.
   recalls_by_cutoff: List<Int>,
+  // The same for each of the other floors, lowest first.
+  higher_recalls: List<List<Int>> = [],
+}
+
+// How many recalls each pair would have caused, in the order of a plan's alternatives.
+pub fn Period.recalls_by_pair(self) -> List<Int> {
+  var recalls = copy @recalls_by_cutoff
+  for row in @higher_recalls { recalls.extend(row) }
+  recalls
 }
 
 // When a period began, and the longest that an unpinned item had been idle by then. The period
 // tries the cutoffs up to that age, so long as it ends later.
 pub data Beginning { at: Moment, idle_age: Duration }
 
+// What's kept for each floor is in two fields, one for the lowest and a `higher_` list for the
+// rest. That way, what was saved before there were floors reads back as it is, with no `upgrade`.
 pub type Tuner {
   pub readonly policy: Policy,
   // With no cutoff nothing moves, so none counts as longer than any other.
@@ -41,13 +56,20 @@ pub type Tuner {
   pub readonly periods_closed: Count = 0,
   // Read this by `tried_up_to`. It's none until a period has been closed with a time.
   tried_age: Duration? = none,
-  // These three are for the period that's open.
+  // The rest are for the period that's open.
   pub readonly beginning: Beginning? = none,
   pub readonly recalls: Count = 0,
   pub readonly ages_at_use: Histogram,
+  pub readonly higher_ages_at_use: List<Histogram> = [],
 }
   claim @ages_at_use.cutoffs == @policy.cutoffs
+  claim @higher_ages_at_use.size == @policy.floors.size - 1
+  claim every band in @higher_ages_at_use { band.cutoffs == @policy.cutoffs }
   claim every period in @recent { period.recalls_by_cutoff.size == @policy.cutoffs.size }
+  claim every period in @recent {
+    period.higher_recalls.size == @policy.floors.size - 1
+      and every row in period.higher_recalls { row.size == @policy.cutoffs.size }
+  }
   claim @recent.size == min(@periods_closed, @policy.window)
   // The cutoff in force is one of the policy's, and there's none during the warm-up. Saved data is
   // tested against these claims, so damage can't bring in any other cutoff.
@@ -68,7 +90,12 @@ pub type Tuner {
 pub Tuner is Bytes
 
 pub fn Tuner.new(policy: Policy) -> Tuner {
-  Tuner { policy, ages_at_use: Histogram.new(policy.cutoffs) }
+  empty = Histogram.new(policy.cutoffs)
+  Tuner {
+    policy,
+    ages_at_use: empty,
+    higher_ages_at_use: List.filled(policy.floors.size - 1, empty),
+  }
 }
 
 // The cutoffs up to this age have been tried, and no others. Earlier versions didn't save it, so
@@ -76,8 +103,13 @@ pub fn Tuner.new(policy: Policy) -> Tuner {
 // a tenant inside a caller's own record unless that record says `is_saved`.
 pub fn Tuner.tried_up_to(self) -> Duration { @tried_age else @cutoff else 0s }
 
-// Counts a use that would have been a recall under any cutoff of up to this age.
-pub fn Tuner.count_use(edit self, age: Duration) { @ages_at_use.add(age, 1) }
+// Counts a use that would have been a recall under any cutoff of up to this age, with any floor of
+// up to this level.
+pub fn Tuner.count_use(edit self, age: Duration, top: Int) {
+  proved require 0 <= top < @policy.floors.size
+
+  if top == 0 { @ages_at_use.add(age, 1) } else { @higher_ages_at_use[top - 1].add(age, 1) }
+}
 
 pub fn Tuner.count_recall(edit self) { @recalls = count.add(@recalls, 1) }
 
@@ -112,10 +144,12 @@ pub fn Tuner.close_period(edit self, next: Beginning) -> Period {
     if @allows(i, result, old @cutoff) { @cutoff is some(chosen) and chosen <= cutoff }
   }
 
+  totals = histogram.totals_by_floor([@ages_at_use] + @higher_ages_at_use, @policy.cutoffs)
   period = Period {
     recalls: @recalls,
     broke_limit: @recalls > @policy.recall_limit,
-    recalls_by_cutoff: @ages_at_use.totals(),
+    recalls_by_cutoff: totals[0],
+    higher_recalls: totals[1..],
   }
 
   var tried = @tried_up_to()
@@ -125,6 +159,7 @@ pub fn Tuner.close_period(edit self, next: Beginning) -> Period {
   @beginning = next
   @recalls = 0
   @ages_at_use = Histogram.new(@policy.cutoffs)
+  @higher_ages_at_use = List.filled(@higher_ages_at_use.size, @ages_at_use)
   @periods_closed = count.add(@periods_closed, 1)
   @recent.push(period)
   if @recent.size > @policy.window { _ = @recent.remove(0) }

@@ -12,7 +12,7 @@ fn tried_tuner(settings: Policy) -> Tuner {
 
 // Closes a period in which items were used at these idle ages, and returns the new cutoff.
 fn Tuner.run_period(edit self, ages: [Duration], recalls: Int = 0) -> Duration? {
-  for age in ages { @count_use(age) }
+  for age in ages { @count_use(age, 0) }
   for _ in 0..recalls { @count_recall() }
   _ = @close_period(beginning)
   @cutoff
@@ -84,7 +84,7 @@ fn count_on_from(start: Count, counted: Counted) -> Int {
     match counted {
       :uses_at_one_age | :uses_at_two_ages => {
         tuner.ages_at_use.add(1h, start)
-        tuner.count_use(if counted is :uses_at_one_age { 1h } else { 2h })
+        tuner.count_use(if counted is :uses_at_one_age { 1h } else { 2h }, 0)
         tuner.close_period(beginning).recalls_by_cutoff[0]
       }
       :recalls => {
