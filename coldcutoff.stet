@@ -69,7 +69,8 @@ pub type Tenant<Id: Key + Owned + Copy> {
   }
   // So does what has been tried, and no report changes what the open period tries.
   claim every pub method except [close_period] {
-    @tuner.tried_up_to() == (old @tuner).tried_up_to() and @tuner.beginning == old @tuner.beginning
+    @tuner.tried_up_to(0) == (old @tuner).tried_up_to(0)
+      and @tuner.beginning == old @tuner.beginning
   }
   // Until then, only accesses and recalls change the period's counts.
   claim every pub method except [close_period, record_recall] {
@@ -358,10 +359,11 @@ pub fn Tenant.close_period(edit self, at: Moment) -> ignorable Period {
 
   claim identical(@items, old @items)
 
-  @tuner.close_period(Beginning { at, idle_age: items.longest_idle_age(@items, at) })
+  ages = items.longest_idle_ages(@items, @policy().floors, at)
+  @tuner.close_period(Beginning { at, idle_age: ages[0], higher_idle_ages: ages[1..] })
 }
 
-// Returns the items to move, and what each cutoff would save. It looks at every item. An item
+// Returns the items to move, and what each pair would save. It looks at every item. An item
 // counts as fast, and is proposed again, until its move is reported.
 pub fn Tenant.plan(self, now: Moment) -> Plan<Id> {
   claim never panics
@@ -388,8 +390,10 @@ pub fn Tenant.plan(self, now: Moment) -> Plan<Id> {
   claim result.alternatives.size == @policy().cutoffs.size
   claim every i, other in result.alternatives {
     other.cutoff == @policy().cutoffs[i]
-      and other.saved_bytes == @items.values().sum(item => cold_bytes(item, other.cutoff, now))
-      and other.bytes_to_move == @items.values().sum(item => due_bytes(item, other.cutoff, now))
+      and other.saved_bytes
+        == @items.values().sum(item => cold_bytes(item, other.cutoff, other.floor, now))
+      and other.bytes_to_move
+        == @items.values().sum(item => due_bytes(item, other.cutoff, other.floor, now))
   }
 
   // So are its recalls in the latest period and in the worst recent one.
@@ -453,7 +457,7 @@ pub spec fn Tenant.is_trying(self, cutoff: Duration, end: Moment) -> Bool {
   @tuner.beginning is some(began) and began.at < end and began.idle_age >= cutoff
 }
 
-pub spec fn Tenant.has_tried(self, cutoff: Duration) -> Bool { cutoff <= @tuner.tried_up_to() }
+pub spec fn Tenant.has_tried(self, cutoff: Duration) -> Bool { cutoff <= @tuner.tried_up_to(0) }
 
 // Whether every item that was pinned still is.
 spec fn Tenant.keeps_pins_of(self, before: Tenant<Id>) -> Bool {

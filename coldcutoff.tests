@@ -274,7 +274,7 @@ test "a tenant that the first version saved still reads back" {
   expect tenant.policy() == same.policy() and tenant.recent_periods() == same.recent_periods()
   expect tenant.tuner.periods_closed == 1 and tenant.tuner.recalls == 1
   expect tenant.tuner.ages_at_use == same.tuner.ages_at_use
-  expect tenant.cutoff() == 1h and tenant.tuner.tried_up_to() == 1h
+  expect tenant.cutoff() == 1h and tenant.tuner.tried_up_to(0) == 1h
   expect tenant.tuner.beginning is none
 }
 
@@ -297,7 +297,7 @@ test "damaged data is refused, or else gives a tenant that works and adds up" {
 fn expect_sound(tenant: Tenant<Text>) {
   expect tenant.total_bytes() == tenant.items.values().sum(item => item.bytes)
   if tenant.plan(hour(9)).cutoff is some(cutoff) {
-    expect tenant.policy().cutoffs.has(cutoff) and cutoff <= tenant.tuner.tried_up_to()
+    expect tenant.policy().cutoffs.has(cutoff) and cutoff <= tenant.tuner.tried_up_to(0)
     expect tenant.tuner.periods_closed >= tenant.policy().warm_up
   }
 

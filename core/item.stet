@@ -40,20 +40,41 @@ pub fn Item.mark_used(edit self, at: Moment) -> Duration {
   age
 }
 
-// The longest that an unpinned item has been idle, in either tier. If none has been idle at all,
-// that's zero, which reaches no cutoff.
-pub fn longest_idle_age<Id: Key>(items: Map<Id, Item>, now: Moment) -> Duration {
-  claim every id: Id {
-    if items.get(id) is some(item) and item.pinned_since is none { now - item.last_used <= result }
+// For each floor, the longest that an unpinned item which it covers has been idle. If none has been
+// idle at all, that's zero, which reaches no cutoff.
+pub fn longest_idle_ages<Id: Key>(
+  items: Map<Id, Item>,
+  floors: Floors,
+  now: Moment,
+) -> List<Duration> {
+  claim result.size == floors.size
+  claim every level, floor in floors {
+    every id: Id {
+      if items.get(id) is some(item) and item.pinned_since is none and item.is_covered_by(floor) {
+        now - item.last_used <= result[level]
+      }
+    }
   }
 
-  claim result == 0s or any id: Id {
-    items.get(id) is some(item) and item.pinned_since is none and now - item.last_used == result
+  claim every level, floor in floors {
+    result[level] == 0s or any id: Id {
+      items.get(id) is some(item)
+        and item.pinned_since is none
+        and item.is_covered_by(floor)
+        and now - item.last_used == result[level]
+    }
   }
 
-  var longest = 0s
+  var longest = List.filled(floors.size, 0s)
   for _, item in items {
-    if not item.is_pinned() { longest = max(longest, item.idle_age(now)) }
+    // The highest floor's age counts for every floor, so most items needn't look for their own.
+    age = item.idle_age(now)
+    if item.is_pinned() or age <= longest[floors.size - 1] { continue }
+    if item.top_level(floors) is some(top) { longest[top] = max(longest[top], age) }
+  }
+
+  for level in reverse 1..floors.size {
+    longest[level - 1] = max(longest[level - 1], longest[level])
   }
 
   longest

@@ -41,9 +41,30 @@ pub fn Period.recalls_by_pair(self) -> List<Int> {
   recalls
 }
 
-// When a period began, and the longest that an unpinned item had been idle by then. The period
-// tries the cutoffs up to that age, so long as it ends later.
-pub data Beginning { at: Moment, idle_age: Duration }
+// How many recalls the pair of the floor at this level and the cutoff at this position would have
+// caused. It's not a method, since callers would get that along with Period.
+pub fn recalls_of(period: Period, level: Int, position: Int) -> Int {
+  proved require 0 <= level <= period.higher_recalls.size
+  proved require 0 <= position < period.recalls_by_cutoff.size
+  proved require level == 0 or position < period.higher_recalls[level - 1].size
+
+  if level == 0 {
+    period.recalls_by_cutoff[position]
+  } else {
+    period.higher_recalls[level - 1][position]
+  }
+}
+
+// When a period began, and for each floor, the longest that an unpinned item which it covered had
+// been idle by then. The period tries that floor with the cutoffs up to that age, so long as it
+// ends later.
+pub data Beginning { at: Moment, idle_age: Duration, higher_idle_ages: List<Duration> = [] }
+
+pub fn Beginning.idle_age_at(self, level: Int) -> Duration {
+  proved require 0 <= level <= @higher_idle_ages.size
+
+  if level == 0 { @idle_age } else { @higher_idle_ages[level - 1] }
+}
 
 // What's kept for each floor is in two fields, one for the lowest and a `higher_` list for the
 // rest. That way, what was saved before there were floors reads back as it is, with no `upgrade`.
@@ -54,8 +75,9 @@ pub type Tuner {
   // The periods in the window, oldest first.
   pub readonly recent: List<Period> = [],
   pub readonly periods_closed: Count = 0,
-  // Read this by `tried_up_to`. It's none until a period has been closed with a time.
+  // Read these by `tried_up_to`. The first is none until a period has been closed with a time.
   tried_age: Duration? = none,
+  higher_tried_ages: List<Duration> = [],
   // The rest are for the period that's open.
   pub readonly beginning: Beginning? = none,
   pub readonly recalls: Count = 0,
@@ -64,6 +86,8 @@ pub type Tuner {
 }
   claim @ages_at_use.cutoffs == @policy.cutoffs
   claim @higher_ages_at_use.size == @policy.floors.size - 1
+  claim @higher_tried_ages.size == @policy.floors.size - 1
+  claim if @beginning is some(began) { began.higher_idle_ages.size == @policy.floors.size - 1 }
   claim every band in @higher_ages_at_use { band.cutoffs == @policy.cutoffs }
   claim every period in @recent { period.recalls_by_cutoff.size == @policy.cutoffs.size }
   claim every period in @recent {
@@ -93,15 +117,21 @@ pub fn Tuner.new(policy: Policy) -> Tuner {
   empty = Histogram.new(policy.cutoffs)
   Tuner {
     policy,
+    higher_tried_ages: List.filled(policy.floors.size - 1, 0s),
     ages_at_use: empty,
     higher_ages_at_use: List.filled(policy.floors.size - 1, empty),
   }
 }
 
-// The cutoffs up to this age have been tried, and no others. Earlier versions didn't save it, so
-// the cutoff that they saved stands in for it. An `upgrade` couldn't do that, since it isn't run on
-// a tenant inside a caller's own record unless that record says `is_saved`.
-pub fn Tuner.tried_up_to(self) -> Duration { @tried_age else @cutoff else 0s }
+// The cutoffs up to this age have been tried with the floor at this level, and no others. Earlier
+// versions didn't save it, so the cutoff that they saved stands in for it. An `upgrade` couldn't do
+// that, since it isn't run on a tenant inside a caller's own record unless that record says
+// `is_saved`.
+pub fn Tuner.tried_up_to(self, level: Int) -> Duration {
+  proved require 0 <= level < @policy.floors.size
+
+  if level == 0 { @tried_age else @cutoff else 0s } else { @higher_tried_ages[level - 1] }
+}
 
 // Counts a use that would have been a recall under any cutoff of up to this age, with any floor of
 // up to this level.
@@ -116,6 +146,7 @@ pub fn Tuner.count_recall(edit self) { @recalls = count.add(@recalls, 1) }
 pub fn Tuner.set_recall_limit(edit self, limit: Count) { @policy.recall_limit = limit }
 
 pub fn Tuner.close_period(edit self, next: Beginning) -> Period {
+  proved require next.higher_idle_ages.size == @policy.floors.size - 1
   claim @policy == old @policy and @periods_closed == old @periods_closed + 1
 
   // The period holds what was counted, and joins the window. The next one starts from nothing.
@@ -128,12 +159,14 @@ pub fn Tuner.close_period(edit self, next: Beginning) -> Period {
   claim @recent == (old @recent + [result])[max(0, old @recent.size + 1 - @policy.window)..]
 
   claim @beginning == next
-  claim @tried_up_to()
-    == if old @beginning is some(began) and began.at < next.at {
-      max((old self).tried_up_to(), began.idle_age)
-    } else {
-      (old self).tried_up_to()
-    }
+  claim every level in 0..@policy.floors.size {
+    @tried_up_to(level)
+      == if old @beginning is some(began) and began.at < next.at {
+        max((old self).tried_up_to(level), began.idle_age_at(level))
+      } else {
+        (old self).tried_up_to(level)
+      }
+  }
 
   // The new cutoff is one that's allowed, and no shorter one is.
   claim if @cutoff is some(chosen) {
@@ -152,9 +185,9 @@ pub fn Tuner.close_period(edit self, next: Beginning) -> Period {
     higher_recalls: totals[1..],
   }
 
-  var tried = @tried_up_to()
-  if @beginning is some(began) and began.at < next.at { tried = max(tried, began.idle_age) }
-  @tried_age = tried
+  tried = List.filled_by(@policy.floors.size, level => @tried_after_close(level, next.at))
+  @tried_age = tried[0]
+  @higher_tried_ages = tried[1..]
 
   @beginning = next
   @recalls = 0
@@ -168,6 +201,16 @@ pub fn Tuner.close_period(edit self, next: Beginning) -> Period {
   period
 }
 
+fn Tuner.tried_after_close(self, level: Int, end: Moment) -> Duration {
+  proved require 0 <= level < @policy.floors.size
+
+  if @beginning is some(began) and began.at < end {
+    max(@tried_up_to(level), began.idle_age_at(level))
+  } else {
+    @tried_up_to(level)
+  }
+}
+
 fn Tuner.next_cutoff(self, latest: Period) -> Duration? {
   proved require latest.recalls_by_cutoff.size == @policy.cutoffs.size
 
@@ -177,7 +220,7 @@ fn Tuner.next_cutoff(self, latest: Period) -> Duration? {
   // under an earlier, shorter cutoff. If there's no cutoff now, any cutoff would be shorter.
   floor = if latest.broke_limit { try @cutoff } else { 0s }
   for position, cutoff in @policy.cutoffs {
-    if floor <= cutoff <= @tried_up_to() and @is_cautious(position, latest) { return cutoff }
+    if floor <= cutoff <= @tried_up_to(0) and @is_cautious(position, latest) { return cutoff }
   }
 
   none
@@ -203,7 +246,7 @@ pub spec fn Tuner.allows(self, position: Int, latest: Period, previous: Duration
   is_no_shorter = previous is some(age) and @policy.cutoffs[position] >= age
 
   @periods_closed >= @policy.warm_up
-    and @policy.cutoffs[position] <= @tried_up_to()
+    and @policy.cutoffs[position] <= @tried_up_to(0)
     and latest.recalls_by_cutoff[position] <= limit
     and breaches * 100 <= @recent.size * (100 - @policy.percentile)
     and (latest.recalls <= limit or is_no_shorter)

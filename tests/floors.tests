@@ -21,6 +21,14 @@ fn access_c(edit tenant: Tenant<Text>) {
   tenant.record_access("C", hour(0) + 30m)
 }
 
+fn tried(tenant: Tenant<Text>) -> List<Bool> {
+  tenant.plan(hour(1)).alternatives.map(other => other.is_tried)
+}
+
+fn savings(tenant: Tenant<Text>, at: Int) -> List<Int> {
+  tenant.plan(hour(at)).alternatives.map(other => other.saved_bytes)
+}
+
 test "floors have to be rising and not negative, and there has to be one" {
   expect Floors.of([0]) is not none and Floors.of([1, Int.max_value()]) is not none
   expect Floors.of([]) is none
@@ -57,4 +65,37 @@ test "a use of an item that no floor covers counts against nothing, but is still
   access_c(edit tenant)
   expect tenant.close_period(hour(1)).recalls_by_pair() == [0, 0, 0, 0]
   expect tenant.get("C")?.last_used == hour(0) + 30m
+}
+
+test "a plan shows each pair, going only by the items that its floor covers" {
+  var tenant = three_items()
+  access_c(edit tenant)
+  tenant.close_period(hour(1))
+
+  alternatives = tenant.plan(hour(1)).alternatives
+  expect alternatives.map(other => (other.cutoff, other.floor))
+    == [(1h, 0), (6h, 0), (1h, 100), (6h, 100)]
+  expect alternatives.filter_map(other => other.latest_recalls) == [1, 0, 0, 0]
+  expect savings(tenant, 1) == [1050, 50, 1000, 0]
+  expect tried(tenant) == [true, true, true, false]
+}
+
+test "a period tries what was covered when it began, whatever is resized or moved during it" {
+  var tenant = three_items()
+  tenant.close_period(hour(0))
+  tenant.resize("A", 1)
+  if each(false, true) { tenant.resize("B", 100) }
+  if each(false, true) { tenant.record_move("B") }
+  tenant.close_period(hour(1))
+  expect tried(tenant) == [true, true, true, false]
+}
+
+test "a small item that's already slow counts for every floor" {
+  var tenant = three_items()
+  tenant.record_move("B")
+  access_c(edit tenant)
+  tenant.close_period(hour(1))
+  expect tried(tenant) == [true, true, true, true]
+  expect savings(tenant, 1) == [1050, 50, 1050, 50]
+  expect tenant.plan(hour(1)).alternatives.map(other => other.bytes_to_move) == [1000, 0, 1000, 0]
 }
