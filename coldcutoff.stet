@@ -1,5 +1,5 @@
-// Tunes how long items must sit idle before they move to slower storage, to save as much space as a
-// limit on recalls allows.
+// Tunes how long items must sit idle before they move to slower storage, and how large they must
+// be, to save as much space as a limit on recalls allows.
 //
 // Keep one Tenant for each tenant, and report to it what happens to that tenant's items. It never
 // reads a clock or moves anything itself.
@@ -40,7 +40,8 @@ Refusal is Shown {
   }
 }
 
-// One tenant's items and cutoff. An Id is whatever names an item, such as a page number or a path.
+// One tenant's items, cutoff and floor. An Id is whatever names an item, such as a page number or a
+// path.
 pub type Tenant<Id: Key + Owned + Copy> {
   items: Map<Id, Item>,
   pub readonly fast_bytes: Int,
@@ -105,7 +106,7 @@ pub fn Tenant.total_bytes(self) -> Int {
 }
 
 // How long an item has to be idle to be proposed. This is none, and nothing is proposed, during the
-// warm-up and whenever no cutoff that has been tried is cautious enough.
+// warm-up and whenever no pair that has been tried is cautious enough.
 pub fn Tenant.cutoff(self) -> Duration? {
   claim if result is some(cutoff) { @policy().cutoffs.has(cutoff) and cutoff > 0s }
   claim if result is some(cutoff) { @has_tried(cutoff) }
@@ -113,9 +114,12 @@ pub fn Tenant.cutoff(self) -> Duration? {
   @tuner.cutoff
 }
 
+// How many bytes an item has to have to be proposed. This is none whenever the cutoff is.
+pub fn Tenant.floor(self) -> Int? { @tuner.floor() }
+
 pub fn Tenant.policy(self) -> read Policy { @tuner.policy }
 
-// The periods that the cutoff was chosen from, oldest first.
+// The periods that the pair in force was chosen from, oldest first.
 pub fn Tenant.recent_periods(self) -> [Period] { @tuner.recent }
 
 // Starts tracking an item that's in fast storage. For an item that's older than the Tenant, give
@@ -277,9 +281,9 @@ pub fn Tenant.record_recall(edit self, id: read Id, at: Moment) fails Refusal {
   @fast_bytes += item.bytes
 }
 
-// Ends the period that's open at this time, begins the next, and chooses its cutoff. Call it at a
-// steady interval, even if nothing has happened, since the recall limit is for one period. It looks
-// at every item.
+// Ends the period that's open at this time, begins the next, and chooses its cutoff and floor. Call
+// it at a steady interval, even if nothing has happened, since the recall limit is for one period.
+// It looks at every item.
 pub fn Tenant.close_period(edit self, at: Moment) -> ignorable Period {
   claim never panics except [count.overflow]
 
@@ -360,7 +364,17 @@ pub fn Tenant.close_period(edit self, at: Moment) -> ignorable Period {
   claim identical(@items, old @items)
 
   ages = items.longest_idle_ages(@items, @policy().floors, at)
-  @tuner.close_period(Beginning { at, idle_age: ages[0], higher_idle_ages: ages[1..] })
+  beginning = Beginning { at, idle_age: ages[0], higher_idle_ages: ages[1..] }
+
+  // Adding up the savings is most of a close's work. With one floor, a longer cutoff never saves
+  // more, so calling them all a tie gives the same choice.
+  savings = if @policy().floors.size == 1 {
+    List.filled(1, List.filled(@policy().cutoffs.size, 0))
+  } else {
+    planning.savings_of(@items, @policy(), at).saved
+  }
+
+  @tuner.close_period(beginning, savings)
 }
 
 // Returns the items to move, and what each pair would save. It looks at every item. An item
@@ -412,7 +426,12 @@ pub fn Tenant.plan(self, now: Moment) -> Plan<Id> {
 
   Plan {
     cutoff: @cutoff(),
-    moves: if @cutoff() is some(cutoff) { planning.moves(@items, cutoff, now) } else { [] },
+    min_bytes: @floor() else 0,
+    moves: if @cutoff() is some(cutoff) and @floor() is some(floor) {
+      planning.moves(@items, cutoff, floor, now)
+    } else {
+      []
+    },
     alternatives: planning.alternatives(@items, @tuner, now),
   }
 }
@@ -428,7 +447,10 @@ pub fn Tenant.should_move(self, id: read Id, now: Moment) -> Bool {
       and item.pinned_since is none
       and now - item.last_used >= cutoff)
 
-  @get(id) is some(item) and @cutoff() is some(cutoff) and item.should_move(cutoff, now)
+  @get(id) is some(item)
+    and @cutoff() is some(cutoff)
+    and @floor() is some(floor)
+    and item.should_move(cutoff, floor, now)
 }
 
 // Changes the limit, for the period that's open and those after it.

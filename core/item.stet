@@ -26,8 +26,8 @@ pub fn Item.top_level(self, floors: Floors) -> Int? {
   if covering > 0 { covering - 1 } else { none }
 }
 
-pub fn Item.should_move(self, cutoff: Duration, now: Moment) -> Bool {
-  @tier is :fast and not @is_pinned() and @idle_age(now) >= cutoff
+pub fn Item.should_move(self, cutoff: Duration, floor: Int, now: Moment) -> Bool {
+  @tier is :fast and not @is_pinned() and @idle_age(now) >= cutoff and @bytes >= floor
 }
 
 // Returns the idle age that the item had reached while it was free to move. That's negative for a

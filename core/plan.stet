@@ -6,11 +6,18 @@ import ./tuner { Policy, Tuner, recalls_of }
 
 pub data Plan<Id: Owned> {
   cutoff: Duration?,
+  // The floor in force, or 0 if there's none, which `floor` tells apart. It isn't optional, so that
+  // a plan that's written or was saved with no floor has the floor 0.
+  min_bytes: Int = 0,
   // The items to move to slow storage, in no particular order.
   moves: List<Id>,
   // One for each pair, including the chosen one. The lowest floor comes first, and within a floor,
   // the shortest cutoff.
   alternatives: List<Alternative>,
+}
+
+pub fn Plan.floor(self) -> Int? {
+  if @cutoff is none { none } else { @min_bytes }
 }
 
 pub data Alternative {
@@ -32,11 +39,12 @@ pub data Alternative {
 pub fn moves<Id: Key + Owned + Copy>(
   items: Map<Id, Item>,
   cutoff: Duration,
+  floor: Int,
   now: Moment,
 ) -> List<Id> {
   var ids = List<Id>()
   for id, item in items {
-    if item.should_move(cutoff, now) { ids.push(id) }
+    if item.should_move(cutoff, floor, now) { ids.push(id) }
   }
 
   ids

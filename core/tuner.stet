@@ -1,4 +1,5 @@
-// Chooses the cutoff, from the recalls that each one would have caused in recent periods.
+// Chooses the cutoff and the floor, from the recalls that each pair would have caused in recent
+// periods.
 
 import bytes { Bytes }
 import ./count
@@ -13,9 +14,9 @@ pub data Policy {
   floors: Floors = [0],
   // The most recalls that one period may have.
   recall_limit: Count,
-  // How many of the latest periods the cutoff is chosen from.
+  // How many of the latest periods the pair is chosen from.
   window: Int where it >= 1 = 30,
-  // The cutoff has to have kept the limit in at least this percentage of those, and in the last
+  // The pair has to have kept the limit in at least this percentage of those, and in the last
   // one.
   percentile: Int where 1 <= it <= 100 = 100,
   // There's no cutoff until this many periods have closed.
@@ -72,6 +73,8 @@ pub type Tuner {
   pub readonly policy: Policy,
   // With no cutoff nothing moves, so none counts as longer than any other.
   pub readonly cutoff: Duration? = none,
+  // The level of the floor in force, or 0 if there's no cutoff.
+  pub readonly level: Count = 0,
   // The periods in the window, oldest first.
   pub readonly recent: List<Period> = [],
   pub readonly periods_closed: Count = 0,
@@ -95,13 +98,15 @@ pub type Tuner {
       and every row in period.higher_recalls { row.size == @policy.cutoffs.size }
   }
   claim @recent.size == min(@periods_closed, @policy.window)
-  // The cutoff in force is one of the policy's, and there's none during the warm-up. Saved data is
-  // tested against these claims, so damage can't bring in any other cutoff.
+  // The pair in force is one of the policy's, and there's none during the warm-up. Saved data is
+  // tested against these claims, so damage can't bring in any other pair.
   claim if @cutoff is some(cutoff) {
     @policy.cutoffs.has(cutoff) and @periods_closed >= @policy.warm_up
   }
-  // The cutoff in force has always been tried.
-  claim if @cutoff is some(cutoff) and @tried_age is some(age) { cutoff <= age }
+  claim @level < @policy.floors.size and (@level == 0 or @cutoff is not none)
+  // The pair in force has always been tried.
+  claim if @cutoff is some(cutoff) and @level == 0 and @tried_age is some(age) { cutoff <= age }
+  claim if @cutoff is some(cutoff) and @level > 0 { cutoff <= @higher_tried_ages[@level - 1] }
   // A close sets both of these, so saved data that has just one is damaged.
   claim (@tried_age is none) == (@beginning is none)
   // No count is negative, and a longer cutoff never has more recalls than a shorter one.
@@ -121,6 +126,10 @@ pub fn Tuner.new(policy: Policy) -> Tuner {
     ages_at_use: empty,
     higher_ages_at_use: List.filled(policy.floors.size - 1, empty),
   }
+}
+
+pub fn Tuner.floor(self) -> Int? {
+  if @cutoff is none { none } else { @policy.floors[@level] }
 }
 
 // The cutoffs up to this age have been tried with the floor at this level, and no others. Earlier
@@ -145,7 +154,8 @@ pub fn Tuner.count_recall(edit self) { @recalls = count.add(@recalls, 1) }
 
 pub fn Tuner.set_recall_limit(edit self, limit: Count) { @policy.recall_limit = limit }
 
-pub fn Tuner.close_period(edit self, next: Beginning) -> Period {
+// `savings` has a row for each floor, with a number for each cutoff.
+pub fn Tuner.close_period(edit self, next: Beginning, savings: [List<Int>]) -> Period {
   proved require next.higher_idle_ages.size == @policy.floors.size - 1
   claim @policy == old @policy and @periods_closed == old @periods_closed + 1
 
@@ -197,7 +207,9 @@ pub fn Tuner.close_period(edit self, next: Beginning) -> Period {
   @recent.push(period)
   if @recent.size > @policy.window { _ = @recent.remove(0) }
 
-  @cutoff = @next_cutoff(period)
+  best = @best_choice(period, savings)
+  @cutoff = best?.cutoff
+  @level = best?.level else 0
   period
 }
 
@@ -211,28 +223,37 @@ fn Tuner.tried_after_close(self, level: Int, end: Moment) -> Duration {
   }
 }
 
-fn Tuner.next_cutoff(self, latest: Period) -> Duration? {
-  proved require latest.recalls_by_cutoff.size == @policy.cutoffs.size
+data Choice { cutoff: Duration, level: Int, saved_bytes: Int }
 
-  if @periods_closed < @policy.warm_up { return none }
+fn Tuner.best_choice(self, latest: Period, savings: [List<Int>]) -> Choice? {
+  // The first of a tie stays, so the order of these loops is the rule for ties.
+  var best: Choice? = none
+  for position, cutoff in @policy.cutoffs {
+    for level in 0..@policy.floors.size {
+      saved_bytes = savings[level][position]
+      if best is some(earlier) and earlier.saved_bytes >= saved_bytes { continue }
+      if @may_choose(level, position, latest) { best = Choice { cutoff, level, saved_bytes } }
+    }
+  }
+
+  best
+}
+
+fn Tuner.may_choose(self, level: Int, position: Int, latest: Period) -> Bool {
+  cutoff = @policy.cutoffs[position]
+  if @periods_closed < @policy.warm_up or cutoff > @tried_up_to(level) { return false }
 
   // Recalls can break the limit while the histogram looks fine, as when they're of items that moved
   // under an earlier, shorter cutoff. If there's no cutoff now, any cutoff would be shorter.
-  floor = if latest.broke_limit { try @cutoff } else { 0s }
-  for position, cutoff in @policy.cutoffs {
-    if floor <= cutoff <= @tried_up_to(0) and @is_cautious(position, latest) { return cutoff }
-  }
-
-  none
+  is_no_bolder = @cutoff is some(held) and cutoff >= held and level >= @level
+  (is_no_bolder or not latest.broke_limit) and @is_cautious(level, position, latest)
 }
 
 // The latest period is never let off as an outlier, since it may be the start of a new pattern.
-fn Tuner.is_cautious(self, position: Int, latest: Period) -> Bool {
-  proved require 0 <= position < @policy.cutoffs.size and position < latest.recalls_by_cutoff.size
-
+fn Tuner.is_cautious(self, level: Int, position: Int, latest: Period) -> Bool {
   limit = @policy.recall_limit
-  if latest.recalls_by_cutoff[position] > limit { return false }
-  kept = @recent.count(period => period.recalls_by_cutoff[position] <= limit)
+  if recalls_of(latest, level, position) > limit { return false }
+  kept = @recent.count(period => recalls_of(period, level, position) <= limit)
   kept * 100 >= @recent.size * @policy.percentile
 }
 

@@ -1,5 +1,6 @@
 // Checks the size floors. Lists are in a plan's order: (1h, 0), (6h, 0), (1h, 100), (6h, 100).
 
+import bytes
 import coldcutoff { Floors, Policy, Tenant }
 
 const policy = Policy { cutoffs: [1h, 6h], floors: [0, 100], recall_limit: 0, warm_up: 1 }
@@ -17,9 +18,24 @@ fn three_items(settings: Policy = policy) -> Tenant<Text> {
 // Begins a period at 0, in which C is accessed.
 fn access_c(edit tenant: Tenant<Text>) {
   tenant.close_period(hour(0))
-  expect tenant.cutoff() is none
+  expect pair(tenant) is none
   tenant.record_access("C", hour(0) + 30m)
 }
+
+// Closes a period at this hour, and returns each pair's recalls.
+fn close(edit tenant: Tenant<Text>, at: Int) -> ignorable List<Int> {
+  tenant.close_period(hour(at)).recalls_by_pair()
+}
+
+// The pair in force, which a plan has to agree on.
+fn pair(tenant: Tenant<Text>) -> (Duration, Int)? {
+  plan = tenant.plan(hour(0))
+  expect plan.cutoff == tenant.cutoff() and plan.floor() == tenant.floor()
+  expect (tenant.cutoff() is none) == (tenant.floor() is none)
+  (try tenant.cutoff(), try tenant.floor())
+}
+
+fn moves(tenant: Tenant<Text>, at: Int) -> List<Text> { tenant.plan(hour(at)).moves.sorted() }
 
 fn tried(tenant: Tenant<Text>) -> List<Bool> {
   tenant.plan(hour(1)).alternatives.map(other => other.is_tried)
@@ -98,4 +114,125 @@ test "a small item that's already slow counts for every floor" {
   expect tried(tenant) == [true, true, true, true]
   expect savings(tenant, 1) == [1050, 50, 1050, 50]
   expect tenant.plan(hour(1)).alternatives.map(other => other.bytes_to_move) == [1000, 0, 1000, 0]
+}
+
+test "a floor lets a large item move sooner, with or without restarts" {
+  restarts = each(false, true)
+  var tenant = three_items()
+  access_c(edit tenant)
+  if restarts {
+    tenant = try bytes.try_decode<Tenant<Text>>(bytes.encode(tenant))
+  }
+
+  expect close(edit tenant, 1) == [1, 0, 0, 0]
+  if restarts {
+    tenant = try bytes.try_decode<Tenant<Text>>(bytes.encode(tenant))
+  }
+
+  expect pair(tenant) == (1h, 100) and moves(tenant, 1) == ["A"]
+  expect savings(tenant, 1) == [1050, 50, 1000, 0] and tried(tenant) == [true, true, true, false]
+
+  tenant.resize("A", 100)
+  expect moves(tenant, 1) == ["A"] and tenant.should_move("A", hour(1))
+  tenant.resize("A", 99)
+  expect moves(tenant, 1).is_empty() and not tenant.should_move("A", hour(1))
+}
+
+test "the pair that saves the most is chosen, and a tie goes to the shorter cutoff" {
+  (size, chosen, proposed) = each((50, (1h, 100), "A"), (51, (6h, 0), "B D"))
+  var tenant = three_items()
+  tenant.resize("A", 100)
+  tenant.add("D", size, hour(-10))
+  access_c(edit tenant)
+  close(edit tenant, 1)
+  expect savings(tenant, 1) == [150 + size, 50 + size, 100, 0]
+  expect pair(tenant) == chosen and moves(tenant, 1).join(" ") == proposed
+}
+
+test "a tie within a cutoff goes to the lower floor, even if nothing is saved" {
+  var tenant = Tenant<Text>.new(policy)
+  tenant.add("A", 100, hour(-2))
+  close(edit tenant, 0)
+  if each(false, true) { tenant.remove("A") }
+  close(edit tenant, 1)
+  expect pair(tenant) == (1h, 0)
+}
+
+test "a floor doesn't help if the small item that's used is already slow" {
+  (moved, recalls, chosen, proposed) =
+    each(("B", [1, 0, 0, 0], (1h, 100), "A"), ("C", [1, 0, 1, 0], (6h, 0), "B"))
+
+  var tenant = three_items()
+  tenant.record_move("{moved}")
+  access_c(edit tenant)
+  expect close(edit tenant, 1) == recalls
+  expect pair(tenant) == chosen and moves(tenant, 1) == [proposed]
+}
+
+test "a resize or a move after a use doesn't change its count" {
+  var tenant = three_items()
+  access_c(edit tenant)
+  if each(true, false) { tenant.resize("C", 100) } else { tenant.record_move("C") }
+  expect close(edit tenant, 1) == [1, 0, 0, 0]
+  expect pair(tenant) == (1h, 100)
+}
+
+test "a resize just before a use does" {
+  var tenant = three_items()
+  close(edit tenant, 0)
+  tenant.resize("C", 100)
+  tenant.record_access("C", hour(0) + 30m)
+  expect close(edit tenant, 1) == [1, 0, 1, 0]
+  expect pair(tenant) == (6h, 0)
+}
+
+test "a period that breaks the limit holds a floor that the savings would lower" {
+  var tenant = three_items(Policy { ..policy, window: 1 })
+  access_c(edit tenant)
+  close(edit tenant, 1)
+  tenant.record_move("C")
+  tenant.record_recall("C", hour(1) + 15m)
+
+  period = tenant.close_period(hour(2))
+  expect period.broke_limit and period.recalls_by_pair() == [0, 0, 0, 0]
+  expect pair(tenant) == (1h, 100) and savings(tenant, 2) == [1050, 50, 1000, 0]
+  close(edit tenant, 3)
+  expect pair(tenant) == (1h, 0)
+}
+
+test "a period that breaks the limit gives no pair, rather than a lower floor" {
+  var tenant = three_items()
+  access_c(edit tenant)
+  close(edit tenant, 1)
+  tenant.record_move("A")
+  tenant.record_recall("A", hour(1) + 30m)
+
+  period = tenant.close_period(hour(2))
+  expect period.broke_limit and period.recalls_by_pair() == [1, 0, 1, 0]
+  expect pair(tenant) is none
+  close(edit tenant, 3)
+  expect pair(tenant) == (6h, 0)
+}
+
+test "a floor that covers nothing isn't tried" {
+  var tenant = Tenant<Text>.new(Policy { ..policy, floors: [100] })
+  tenant.add("B", 50, hour(-10))
+  for at in 0..=2 {
+    if at == 2 { tenant.resize("B", 100) }
+    close(edit tenant, at)
+    expect pair(tenant) is none
+  }
+
+  close(edit tenant, 3)
+  expect pair(tenant) == (1h, 100)
+}
+
+test "a floor and a pair's savings can be as large as an Int" {
+  most = Int.max_value()
+  var tenant = Tenant<Text>.new(Policy { ..policy, floors: [1, most] })
+  tenant.add("A", most, hour(-2))
+  tenant.add("empty", 0, hour(-2))
+  for at in 0..=1 { close(edit tenant, at) }
+  expect savings(tenant, 1) == [most, 0, most, 0]
+  expect pair(tenant) == (1h, 1) and moves(tenant, 1) == ["A"]
 }

@@ -39,7 +39,7 @@ data Host is Bytes { tenants: List<Tenant<Text>> }
 test "a tenant with no floors gives the answers that it did, whichever version began it" {
   saved = try codec.from_hex(saved_in_period.join(""))
   var tenant = each(tenant_in_period(), try bytes.try_decode<Tenant<Text>>(saved))
-  expect tenant == tenant_in_period()
+  expect tenant == tenant_in_period() and tenant.policy().floors == [0]
 
   // These records name no floor, since such a program's wouldn't.
   expect tenant.close_period(hour(1))
@@ -54,6 +54,7 @@ test "a tenant with no floors gives the answers that it did, whichever version b
   })
 
   expect tenant.plan(hour(1)) == Plan<Text> { cutoff: 6h, moves: ["B"], alternatives }
+  expect tenant.floor() == 0 and tenant.plan(hour(1)).floor() == 0
 }
 
 test "a tenant that was saved inside a caller's own record reads back too" {

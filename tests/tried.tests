@@ -153,6 +153,7 @@ test "an earlier version's cutoff and the shorter ones count as tried, and its p
   expect tenant.get("a")?.last_used == hour(0) and tenant.get("b")?.last_used == hour(4)
   expect tenant.recent_periods().map(period => period.recalls_by_cutoff) == [[1, 0, 0]]
   expect tenant.cutoff() == 6h and tried(tenant) == [true, true, false]
+  expect tenant.floor() == 0 and tenant.policy().floors == [0]
 
   expect close(edit tenant, 30) == 6h
   expect tried(tenant) == [true, true, false]
