@@ -1,11 +1,18 @@
 // Compares the package with a slow model that has no histograms. For each cutoff, the model runs a
 // storage of its own, moves items there as time passes, and counts the recalls that follow.
+// Each counts for the floors that covered its item.
 
 import coldcutoff { Alternative, Policy, Tenant }
 import random
 
 // The model's times are in hours.
 const cutoffs = [1, 2, 5, 9]
+
+// Floors and most items have one of these sizes, so that an item is often at a floor or beside one,
+// and savings often tie.
+const sizes = [0, 1, 49, 50, 51, 99, 100, 101, 950]
+
+data Pair { cutoff: Int, floor: Int }
 
 data Entry {
   id: Int,
@@ -21,19 +28,33 @@ data Model {
   policy: Policy,
   now: Int = 0,
   entries: List<Entry> = [],
-  cutoff: Int? = none,
+  pair: Pair? = none,
   real_recalls: Int = 0,
-  // A period lists a cutoff once for each recall that it would have caused.
-  open_period: List<Int> = [],
-  closed_periods: List<List<Int>> = [],
+  // A period lists a pair once for each recall that it would have caused.
+  open_period: List<Pair> = [],
+  closed_periods: List<List<Pair>> = [],
   // When the open period began, and the items as they stood then.
   began: Int? = none,
   entries_at_beginning: List<Entry> = [],
-  tried: List<Int> = [],
+  tried: List<Pair> = [],
 }
 
 fn Entry.is_cold(self, cutoff: Int, now: Int) -> Bool {
   not @is_pinned and now - @last_used >= cutoff
+}
+
+fn Entry.is_covered(self, floor: Int) -> Bool { @bytes >= floor or @is_slow }
+
+fn Entry.is_saved_by(self, pair: Pair, now: Int) -> Bool {
+  @is_cold(pair.cutoff, now) and @is_covered(pair.floor)
+}
+
+fn Model.pairs(self) -> List<Pair> {
+  @policy.floors.flat_map(floor => cutoffs.map(cutoff => Pair { cutoff, floor }))
+}
+
+fn Model.savings(self, pair: Pair, now: Int) -> Int {
+  @entries.filter(entry => entry.is_saved_by(pair, now)).sum(entry => entry.bytes)
 }
 
 fn Model.move_under_each_cutoff(edit self) {
@@ -45,21 +66,24 @@ fn Model.move_under_each_cutoff(edit self) {
 }
 
 fn Model.use_entry(edit self, position: Int, at: Int) {
+  pairs = @pairs()
   edit entry = @entries[position]
-  @open_period.extend(entry.slow_under)
+  @open_period.extend(
+    pairs.filter(pair => entry.slow_under.has(pair.cutoff) and entry.is_covered(pair.floor))
+  )
   entry.slow_under = []
   entry.last_used = at
 }
 
-fn Model.recent_recalls(self, cutoff: Int) -> List<Int> {
-  @closed_periods.last_items(@policy.window).map(period => period.count(hit => hit == cutoff))
+fn Model.recent_recalls(self, pair: Pair) -> List<Int> {
+  @closed_periods.last_items(@policy.window).map(period => period.count(hit => hit == pair))
 }
 
 fn Model.close_period(edit self, at: Int) {
   if @began is some(began) and at > began {
-    for cutoff in cutoffs {
-      if @entries_at_beginning.any(entry => entry.is_cold(cutoff, began)) {
-        @tried.push_unique(cutoff)
+    for pair in @pairs() {
+      if @entries_at_beginning.any(entry => entry.is_saved_by(pair, began)) {
+        @tried.push_unique(pair)
       }
     }
   }
@@ -69,27 +93,30 @@ fn Model.close_period(edit self, at: Int) {
 
   @closed_periods.push(replace(edit @open_period, []))
   limit = @policy.recall_limit
-  var choices = @tried.filter(cutoff => {
-    recalls = @recent_recalls(cutoff)
+  var choices = @tried.filter(pair => {
+    recalls = @recent_recalls(pair)
     rank = (recalls.size * @policy.percentile).ceil_div(100)
     recalls.sorted()[rank - 1] <= limit and recalls[recalls.size - 1] <= limit
   })
 
   if @closed_periods.size < @policy.warm_up { choices.clear() }
   if @real_recalls > limit {
-    choices.retain(choice => @cutoff is some(held) and choice >= held)
+    choices.retain(
+      choice => @pair is some(held) and choice.cutoff >= held.cutoff and choice.floor >= held.floor
+    )
   }
 
-  @cutoff = choices.min()
+  @pair = choices.min_by(pair => (-@savings(pair, at), pair.cutoff, pair.floor))
   @real_recalls = 0
 }
 
-fn Model.alternative(self, cutoff: Int) -> Alternative {
-  cold = @entries.filter(entry => entry.is_cold(cutoff, @now))
-  recalls = @recent_recalls(cutoff)
+fn Model.alternative(self, pair: Pair) -> Alternative {
+  cold = @entries.filter(entry => entry.is_saved_by(pair, @now))
+  recalls = @recent_recalls(pair)
   Alternative {
-    cutoff: cutoff * 1h,
-    is_tried: @tried.has(cutoff),
+    cutoff: pair.cutoff * 1h,
+    floor: pair.floor,
+    is_tried: @tried.has(pair),
     saved_bytes: cold.sum(entry => entry.bytes),
     bytes_to_move: cold.filter(entry => not entry.is_slow).sum(entry => entry.bytes),
     latest_recalls: recalls.last(),
@@ -99,10 +126,16 @@ fn Model.alternative(self, cutoff: Int) -> Alternative {
 
 fn hour(n: Int) -> Moment { Moment.epoch() + n * 1h }
 
+fn random_floors(edit rng: random.Rng) -> List<Int> {
+  var shuffled = copy sizes[..]
+  rng.shuffle(edit shuffled)
+  shuffled.first_items(rng.between(1, 4)).sorted()
+}
+
 // Makes one random report about an item, to both.
 fn report(edit tenant: Tenant<Int>, edit model: Model, edit rng: random.Rng) {
   id = rng.below(6)
-  bytes = rng.below(1000)
+  bytes = if rng.below(4) == 0 { rng.below(1000) } else { sizes[rng.below(sizes.size)] }
   now = model.now
   position = model.entries.find_where(entry => entry.id == id) else {
     last_used = now - rng.below(4)
@@ -136,9 +169,9 @@ fn report(edit tenant: Tenant<Int>, edit model: Model, edit rng: random.Rng) {
     }
     6..=13 if entry.is_slow => {
       tenant.record_recall(id, hour(now))
-      entry.is_slow = false
       model.real_recalls += 1
       model.use_entry(position, now)
+      model.entries[position].is_slow = false
     }
     else => {
       tenant.record_access(id, hour(now))
@@ -154,20 +187,27 @@ fn expect_agreement(tenant: Tenant<Int>, model: Model) {
   expect tenant.item_count() == model.entries.size and tenant.policy() == model.policy
   for position, cutoff in cutoffs {
     expect tenant.recent_periods().map(period => period.recalls_by_cutoff[position])
-      == model.recent_recalls(cutoff)
+      == model.recent_recalls(Pair { cutoff, floor: model.policy.floors[0] })
+  }
+
+  by_pair = tenant.recent_periods().map(period => period.recalls_by_pair())
+  for position, pair in model.pairs() {
+    expect by_pair.map(recalls => recalls[position]) == model.recent_recalls(pair)
   }
 
   plan = tenant.plan(hour(model.now))
-  due = fast.filter(entry => model.cutoff is some(cutoff) and entry.is_cold(cutoff, model.now))
-  expect plan.cutoff == model.cutoff.map(hours => hours * 1h)
+  due = fast.filter(entry => model.pair is some(pair) and entry.is_saved_by(pair, model.now))
+  expect plan.cutoff == model.pair.map(pair => pair.cutoff * 1h)
+  expect plan.floor() == model.pair?.floor and tenant.floor() == plan.floor()
   expect plan.moves.sorted() == due.map(entry => entry.id).sorted()
-  expect plan.alternatives == cutoffs.map(cutoff => model.alternative(cutoff))
+  expect plan.alternatives == model.pairs().map(pair => model.alternative(pair))
 }
 
 test "a tenant agrees with a storage that's run under every cutoff" (seed: u32) {
   var rng = random.new(seed)
   policy = Policy {
     cutoffs: cutoffs.map(hours => hours * 1h),
+    floors: if each(false, true) { random_floors(edit rng) } else { [0] },
     recall_limit: rng.below(4),
     window: rng.between(1, 6),
     percentile: rng.between(1, 100),
@@ -200,6 +240,7 @@ test "it still agrees over a long window, through busy and quiet stretches" (see
   var rng = random.new(seed)
   policy = Policy {
     cutoffs: cutoffs.map(hours => hours * 1h),
+    floors: if each(false, true) { random_floors(edit rng) } else { [0] },
     recall_limit: rng.below(4),
     window: rng.between(7, 120),
     percentile: rng.between(80, 100),
