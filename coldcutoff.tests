@@ -232,8 +232,23 @@ fn busy_tenant() -> Tenant<Text> {
   tenant
 }
 
+// Has its middle floor in force, and uses under each floor in its history and its open period.
+fn tenant_with_floors() -> Tenant<Text> {
+  var tenant = Tenant<Text>.new(Policy { ..policy, floors: [0, 20, 100], recall_limit: 2 })
+  tenant.add("a", 100, hour(0))
+  tenant.add("b", 20, hour(0))
+  tenant.add("c", 1, hour(0))
+  for n in 1..=3 {
+    tenant.close_period(hour(n))
+    for id in tenant.items.keys() { tenant.record_access(id, hour(n)) }
+  }
+
+  expect tenant.floor() == 20
+  tenant
+}
+
 test "a tenant that's saved in the middle of a period reads back the same" {
-  tenant = busy_tenant()
+  tenant = each(busy_tenant(), tenant_with_floors())
   expect bytes.try_decode<Tenant<Text>>(bytes.encode(tenant)) == tenant
 }
 
@@ -279,7 +294,9 @@ test "a tenant that the first version saved still reads back" {
 }
 
 test "damaged data is refused, or else gives a tenant that works and adds up" {
-  saved = bytes.encode(each(busy_tenant(), seasoned_tenant(), first_version_tenant()))
+  saved = bytes.encode(
+    each(busy_tenant(), seasoned_tenant(), first_version_tenant(), tenant_with_floors())
+  )
   for position in 0..saved.size {
     for bit in 0..8 {
       var damaged = copy saved
@@ -297,13 +314,20 @@ test "damaged data is refused, or else gives a tenant that works and adds up" {
 fn expect_sound(tenant: Tenant<Text>) {
   expect tenant.total_bytes() == tenant.items.values().sum(item => item.bytes)
   if tenant.plan(hour(9)).cutoff is some(cutoff) {
-    expect tenant.policy().cutoffs.has(cutoff) and cutoff <= tenant.tuner.tried_up_to(0)
+    expect tenant.floor() is some(floor)
+      and tenant.policy().floors.find(floor) is some(level)
+      and tenant.policy().cutoffs.has(cutoff)
+      and cutoff <= tenant.tuner.tried_up_to(level)
     expect tenant.tuner.periods_closed >= tenant.policy().warm_up
   }
 
   for period in tenant.recent_periods() {
-    expect period.recalls >= 0 and period.recalls_by_cutoff.all(recalls => recalls >= 0)
-    expect period.recalls_by_cutoff.reversed().is_sorted()
+    expect period.recalls >= 0 and period.recalls_by_pair().all(recalls => recalls >= 0)
+    rows = [period.recalls_by_cutoff] + period.higher_recalls
+    expect rows.all(row => row.reversed().is_sorted())
+    for i in 0..tenant.policy().cutoffs.size {
+      expect rows.map(row => row[i]).reversed().is_sorted()
+    }
   }
 
   for id, item in tenant.items { expect not tenant.plan(item.last_used).moves.has(id) }

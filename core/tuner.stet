@@ -115,6 +115,14 @@ pub type Tuner {
       recalls >= 0 and (i == 0 or recalls <= period.recalls_by_cutoff[i - 1])
     }
   }
+  // The same goes for each higher floor, which never has more recalls than the one below it.
+  claim every period in @recent {
+    every below, row in period.higher_recalls {
+      every i, recalls in row {
+        0 <= recalls <= recalls_of(period, below, i) and (i == 0 or recalls <= row[i - 1])
+      }
+    }
+  }
 
 pub Tuner is Bytes
 
