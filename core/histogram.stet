@@ -34,8 +34,17 @@ pub fn Histogram.add(edit self, age: Duration, weight: Weight) {
     @reaching(i) == (old self).reaching(i) + if age >= cutoff { weight } else { 0 }
   }
 
-  reached = @cutoffs.partition_point(cutoff => cutoff <= age)
-  @buckets[reached] = count.add(@buckets[reached], weight)
+  @add_to(@bucket_of(age), weight)
+}
+
+pub fn Histogram.bucket_of(self, age: Duration) -> Int {
+  @cutoffs.partition_point(cutoff => cutoff <= age)
+}
+
+pub fn Histogram.add_to(edit self, bucket: Int, weight: Weight) {
+  proved require 0 <= bucket <= @cutoffs.size
+
+  @buckets[bucket] = count.add(@buckets[bucket], weight)
 }
 
 // Returns, for each cutoff, the total weight of the ages that are at least that long.

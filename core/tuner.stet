@@ -16,8 +16,7 @@ pub data Policy {
   recall_limit: Count,
   // How many of the latest periods the pair is chosen from.
   window: Int where it >= 1 = 30,
-  // The pair has to have kept the limit in at least this percentage of those, and in the last
-  // one.
+  // The pair has to have kept the limit in at least this percentage of those, and in the last one.
   percentile: Int where 1 <= it <= 100 = 100,
   // There's no cutoff until this many periods have closed.
   warm_up: Int where it >= 1 = 7,
@@ -155,7 +154,14 @@ pub fn Tuner.tried_up_to(self, level: Int) -> Duration {
 pub fn Tuner.count_use(edit self, age: Duration, top: Int) {
   proved require 0 <= top < @policy.floors.size
 
-  if top == 0 { @ages_at_use.add(age, 1) } else { @higher_ages_at_use[top - 1].add(age, 1) }
+  // Every band has the same buckets. Searching a fixed one lets the processor do this while it's
+  // still finding `top`.
+  bucket = @ages_at_use.bucket_of(age)
+  if top == 0 {
+    @ages_at_use.add_to(bucket, 1)
+  } else {
+    @higher_ages_at_use[top - 1].add_to(bucket, 1)
+  }
 }
 
 pub fn Tuner.count_recall(edit self) { @recalls = count.add(@recalls, 1) }
