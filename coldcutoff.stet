@@ -11,8 +11,8 @@ import ./core/count
 import ./core/floors
 import ./core/histogram { Histogram }
 import ./core/item as items
-import ./core/plan as planning { cold_bytes, due_bytes }
-import ./core/tuner as tuning { Beginning, Tuner }
+import ./core/plan as planning
+import ./core/tuner as tuning { Beginning, Tuner, recalls_of }
 
 pub type Alternative = planning.Alternative
 pub type ByteCount = items.ByteCount
@@ -62,16 +62,18 @@ pub type Tenant<Id: Key + Owned + Copy> {
   claim every pub method except [remove] { @keeps_uses_of(old self) }
   // The policy only changes when the caller sets a new limit.
   claim every pub method except [set_recall_limit] { @policy() == (old self).policy() }
-  // The cutoff and the history only change when a period closes.
+  // The pair and the history only change when a period closes.
   claim every pub method except [close_period] {
     @cutoff() == (old self).cutoff()
+      and @floor() == (old self).floor()
       and @recent_periods() == (old self).recent_periods()
       and @tuner.periods_closed == old @tuner.periods_closed
   }
   // So does what has been tried, and no report changes what the open period tries.
   claim every pub method except [close_period] {
-    @tuner.tried_up_to(0) == (old @tuner).tried_up_to(0)
-      and @tuner.beginning == old @tuner.beginning
+    @tuner.beginning == old @tuner.beginning and every level in 0..@policy().floors.size {
+      @tuner.tried_up_to(level) == (old @tuner).tried_up_to(level)
+    }
   }
   // Until then, only accesses and recalls change the period's counts.
   claim every pub method except [close_period, record_recall] {
@@ -79,6 +81,7 @@ pub type Tenant<Id: Key + Owned + Copy> {
   }
   claim every pub method except [close_period, record_recall, record_access] {
     @tuner.ages_at_use == old @tuner.ages_at_use
+      and @tuner.higher_ages_at_use == old @tuner.higher_ages_at_use
   }
 
 // A tenant's history can take weeks to gather, so the caller can save it across a restart.
@@ -88,9 +91,10 @@ pub fn Tenant.new(policy: Policy) -> Tenant<Id> {
   claim never panics
   claim result.cutoff() is none and result.policy() == policy
   claim result.item_count() == 0 and every id: Id { result.get(id) is none }
-  claim result.recent_periods().is_empty() and has_counted_nothing(result.tuner)
-  claim result.tuner.beginning is none
-    and every cutoff in policy.cutoffs { not result.has_tried(cutoff) }
+  claim result.recent_periods().is_empty() and result.tuner.has_counted_nothing()
+  claim result.tuner.beginning is none and every level in 0..policy.floors.size {
+    every cutoff in policy.cutoffs { not result.has_tried_pair(cutoff, level) }
+  }
 
   Tenant { items: Map(), fast_bytes: 0, slow_bytes: 0, tuner: Tuner.new(policy) }
 }
@@ -109,13 +113,20 @@ pub fn Tenant.total_bytes(self) -> Int {
 // warm-up and whenever no pair that has been tried is cautious enough.
 pub fn Tenant.cutoff(self) -> Duration? {
   claim if result is some(cutoff) { @policy().cutoffs.has(cutoff) and cutoff > 0s }
-  claim if result is some(cutoff) { @has_tried(cutoff) }
+  claim if result is some(cutoff) {
+    any level, floor in @policy().floors { @floor() == floor and @has_tried_pair(cutoff, level) }
+  }
 
   @tuner.cutoff
 }
 
 // How many bytes an item has to have to be proposed. This is none whenever the cutoff is.
-pub fn Tenant.floor(self) -> Int? { @tuner.floor() }
+pub fn Tenant.floor(self) -> Int? {
+  claim (result is none) == (@tuner.cutoff is none)
+  claim if result is some(floor) { @policy().floors.has(floor) }
+
+  @tuner.floor()
+}
 
 pub fn Tenant.policy(self) -> read Policy { @tuner.policy }
 
@@ -290,73 +301,99 @@ pub fn Tenant.close_period(edit self, at: Moment) -> ignorable Period {
   // The period holds exactly what was counted, and the next one starts from nothing.
   claim result.recalls == old @tuner.recalls
   claim result.broke_limit == (result.recalls > @policy().recall_limit)
-  claim result.recalls_by_cutoff.size == @policy().cutoffs.size
-  claim every i, recalls in result.recalls_by_cutoff {
-    recalls == (old @tuner.ages_at_use).reaching(i)
+  claim @tuner.fits(result)
+  claim every i, recalls in result.recalls_by_cutoff { recalls == (old @tuner).counted(0, i) }
+  claim every level in 0..@policy().floors.size {
+    every i in 0..@policy().cutoffs.size {
+      recalls_of(result, level, i) == (old @tuner).counted(level, i)
+    }
   }
 
-  claim has_counted_nothing(@tuner)
+  claim @tuner.has_counted_nothing()
 
   // Just that one period joins the history, and the oldest leaves only if the window is full.
   spec history = (old self).recent_periods() + [result]
   claim @recent_periods() == history[max(0, history.size - @policy().window)..]
   claim @tuner.periods_closed == old @tuner.periods_closed + 1
 
-  // A cutoff has been tried if it had been before, or if this period tried it. One with no known
+  // A pair has been tried if it had been before, or if this period tried it. One with no known
   // beginning tries nothing, and nor does one that doesn't end later than it began.
-  claim every cutoff in @policy().cutoffs {
-    @has_tried(cutoff) == ((old self).has_tried(cutoff) or (old self).is_trying(cutoff, at))
-  }
-
-  // The next period begins now, and is to try just the cutoffs that an unpinned item has reached.
-  claim @tuner.beginning is some(next) and next.at == at and every cutoff in @policy().cutoffs {
-    (next.idle_age >= cutoff) == any id: Id {
-      @get(id) is some(item) and item.pinned_since is none and at - item.last_used >= cutoff
+  claim every level in 0..@policy().floors.size {
+    every cutoff in @policy().cutoffs {
+      @has_tried_pair(cutoff, level)
+        == ((old self).has_tried_pair(cutoff, level)
+          or (old self).is_trying_pair(cutoff, level, at))
     }
   }
 
-  // The new cutoff is one that's allowed, and no shorter one is.
-  claim if @cutoff() is some(chosen) {
-    any i, cutoff in @policy().cutoffs {
-      cutoff == chosen and @tuner.allows(i, result, (old self).cutoff())
+  // The next period begins now, and is to try each floor with just the cutoffs that an unpinned
+  // item which it covers has reached.
+  claim @tuner.beginning is some(next)
+    and next.at == at
+    and every level, floor in @policy().floors {
+      every cutoff in @policy().cutoffs {
+        (next.idle_age_at(level) >= cutoff) == any id: Id {
+          @get(id) is some(item)
+            and item.pinned_since is none
+            and item.is_covered_by(floor)
+            and at - item.last_used >= cutoff
+        }
+      }
+    }
+
+  // The new pair is one that's allowed.
+  claim if @tuner.pair() is some(chosen) {
+    @tuner.allows(chosen.level, chosen.position, result, old @tuner)
+      and @cutoff() == @policy().cutoffs[chosen.position]
+      and @floor() == @policy().floors[chosen.level]
+  } else {
+    @cutoff() is none and @floor() is none
+  }
+
+  // No other that's allowed saves more, or saves as much and should have won the tie.
+  claim every level, floor in @policy().floors {
+    every i, cutoff in @policy().cutoffs {
+      if @tuner.allows(level, i, result, old @tuner) { @does_as_well_as(cutoff, floor, at) }
     }
   }
 
-  claim every i, cutoff in @policy().cutoffs {
-    if @tuner.allows(i, result, (old self).cutoff()) {
-      @cutoff() is some(chosen) and chosen <= cutoff
-    }
-  }
-
-  // A period that breaks the recall limit never shortens the cutoff, or sets one if there was none.
+  // A period that breaks the recall limit never shortens the cutoff or lowers the floor, or sets
+  // them if there were none.
   claim if result.recalls > @policy().recall_limit and @cutoff() is some(next) {
     (old self).cutoff() is some(previous) and next >= previous
   }
 
-  // If the cutoff in force would have broken the limit, it's given up for a longer one or for none,
-  // even if the caller moved nothing and so had no recalls.
-  claim every i, cutoff in @policy().cutoffs {
-    if (old self).cutoff() == cutoff and result.recalls_by_cutoff[i] > @policy().recall_limit {
-      if @cutoff() is some(next) { next > cutoff }
-    }
+  claim if result.recalls > @policy().recall_limit and @floor() is some(next) {
+    (old self).floor() is some(previous) and next >= previous
   }
 
-  // These two don't go through `allows`, in case that's wrong. The new cutoff would have kept the
-  // limit in this period, and at a percentile of 100, in every recent one.
-  claim if @cutoff() is some(chosen) {
-    any i, cutoff in @policy().cutoffs {
-      cutoff == chosen
-        and result.recalls_by_cutoff[i] <= @policy().recall_limit
-        and (@policy().percentile < 100 or @always_kept_limit(i))
-    }
-  }
-
-  // And no space is wasted. If the warm-up is over and the limit wasn't broken, a tried cutoff that
-  // always kept it is never passed over for a longer one, or for none.
-  claim if @tuner.periods_closed >= @policy().warm_up and not result.broke_limit {
+  // If the pair in force would have broken the limit, it's given up for a longer cutoff, a higher
+  // floor or none, even if the caller moved nothing and so had no recalls.
+  claim every level, floor in @policy().floors {
     every i, cutoff in @policy().cutoffs {
-      if @has_tried(cutoff) and @always_kept_limit(i) {
-        @cutoff() is some(chosen) and chosen <= cutoff
+      if (old self).cutoff() == cutoff
+          and (old self).floor() == floor
+          and recalls_of(result, level, i) > @policy().recall_limit {
+        if @cutoff() is some(age) and @floor() is some(size) { age > cutoff or size > floor }
+      }
+    }
+  }
+
+  // These two don't go through `allows`, in case that's wrong. The new pair would have kept the
+  // limit in this period, and at a percentile of 100, in every recent one.
+  claim if @tuner.pair() is some(chosen) {
+    recalls_of(result, chosen.level, chosen.position) <= @policy().recall_limit
+      and (@policy().percentile < 100 or @always_kept_limit(chosen.level, chosen.position))
+  }
+
+  // And no space is wasted. If the warm-up is over and the limit wasn't broken, a tried pair that
+  // always kept it is never passed over for one that saves less, or for none.
+  claim if @tuner.periods_closed >= @policy().warm_up and not result.broke_limit {
+    every level, floor in @policy().floors {
+      every i, cutoff in @policy().cutoffs {
+        if @has_tried_pair(cutoff, level) and @always_kept_limit(level, i) {
+          @does_as_well_as(cutoff, floor, at)
+        }
       }
     }
   }
@@ -365,23 +402,36 @@ pub fn Tenant.close_period(edit self, at: Moment) -> ignorable Period {
 
   ages = items.longest_idle_ages(@items, @policy().floors, at)
   beginning = Beginning { at, idle_age: ages[0], higher_idle_ages: ages[1..] }
+  period = @tuner.close_period(beginning, planning.ranking(@items, @policy(), at))
+  proof {
+    if @tuner.pair() is some(chosen) {
+      prove every level in 0..chosen.level {
+        @policy().floors[level] < @policy().floors[chosen.level]
+      }
 
-  // Adding up the savings is most of a close's work. With one floor, a longer cutoff never saves
-  // more, so calling them all a tie gives the same choice.
-  savings = if @policy().floors.size == 1 {
-    List.filled(1, List.filled(@policy().cutoffs.size, 0))
-  } else {
-    planning.savings_of(@items, @policy(), at).saved
+      prove every i in 0..chosen.position {
+        @policy().cutoffs[i] < @policy().cutoffs[chosen.position]
+      }
+
+      prove recalls_of(period, chosen.level, chosen.position) <= @policy().recall_limit
+      prove every level in chosen.level..@policy().floors.size {
+        every i in chosen.position..@policy().cutoffs.size {
+          recalls_of(period, level, i) <= recalls_of(period, chosen.level, chosen.position)
+        }
+      } by {
+        histogram.reaching_falls((old @tuner).bands(), chosen.level, chosen.position, level, i)
+      }
+    }
   }
 
-  @tuner.close_period(beginning, savings)
+  period
 }
 
 // Returns the items to move, and what each pair would save. It looks at every item. An item
 // counts as fast, and is proposed again, until its move is reported.
 pub fn Tenant.plan(self, now: Moment) -> Plan<Id> {
   claim never panics
-  claim result.cutoff == @cutoff()
+  claim result.cutoff == @cutoff() and result.floor() == @floor()
 
   // A pinned item is never proposed.
   claim every id in result.moves { @get(id) is some(item) and item.pinned_since is none }
@@ -389,6 +439,11 @@ pub fn Tenant.plan(self, now: Moment) -> Plan<Id> {
   // An item that was used more recently than the cutoff is never proposed.
   claim every id in result.moves {
     @get(id) is some(item) and @cutoff() is some(cutoff) and now - item.last_used >= cutoff
+  }
+
+  // An item that's smaller than the floor is never proposed.
+  claim every id in result.moves {
+    @get(id) is some(item) and @floor() is some(floor) and item.bytes >= floor
   }
 
   // Whatever the cutoff is, an item that's in use at this moment is never proposed.
@@ -400,29 +455,12 @@ pub fn Tenant.plan(self, now: Moment) -> Plan<Id> {
     every earlier in 0..i { result.moves[earlier] != id }
   }
 
-  // Each cutoff's savings are exact.
-  claim result.alternatives.size == @policy().cutoffs.size
+  // Each pair has its place among the alternatives, and what's shown there is exact.
+  spec width = @policy().cutoffs.size
+  claim result.alternatives.size == @policy().floors.size * width
   claim every i, other in result.alternatives {
-    other.cutoff == @policy().cutoffs[i]
-      and other.saved_bytes
-        == @items.values().sum(item => cold_bytes(item, other.cutoff, other.floor, now))
-      and other.bytes_to_move
-        == @items.values().sum(item => due_bytes(item, other.cutoff, other.floor, now))
+    planning.describes(other, i / width, i % width, @items, @tuner, now)
   }
-
-  // So are its recalls in the latest period and in the worst recent one.
-  claim every i, other in result.alternatives {
-    if @recent_periods().last() is some(latest) {
-      other.latest_recalls == latest.recalls_by_cutoff[i]
-        and other.worst_recalls is some(worst)
-        and @recent_periods().any(period => period.recalls_by_cutoff[i] == worst)
-        and @recent_periods().all(period => period.recalls_by_cutoff[i] <= worst)
-    } else {
-      other.latest_recalls is none and other.worst_recalls is none
-    }
-  }
-
-  claim every other in result.alternatives { other.is_tried == @has_tried(other.cutoff) }
 
   Plan {
     cutoff: @cutoff(),
@@ -443,6 +481,8 @@ pub fn Tenant.should_move(self, id: read Id, now: Moment) -> Bool {
   claim result
     == (@get(id) is some(item)
       and @cutoff() is some(cutoff)
+      and @floor() is some(floor)
+      and item.bytes >= floor
       and item.tier is :fast
       and item.pinned_since is none
       and now - item.last_used >= cutoff)
@@ -463,6 +503,8 @@ pub fn Tenant.set_recall_limit(edit self, limit: Count) {
 }
 
 fn record_use(edit tuner: Tuner, edit item: Item, at: Moment) {
+  claim counted_use(old tuner, tuner, old item, at)
+
   age = item.mark_used(at)
   if item.top_level(tuner.policy.floors) is some(top) { tuner.count_use(age, top) }
 }
@@ -474,12 +516,32 @@ pub spec fn Tenant.differs_only_at(self, id: Id, before: Tenant<Id>) -> Bool {
   every other: Id { other == id or @get(other) == before.get(other) }
 }
 
-// Whether the open period tries this cutoff, if it ends at this time.
-pub spec fn Tenant.is_trying(self, cutoff: Duration, end: Moment) -> Bool {
-  @tuner.beginning is some(began) and began.at < end and began.idle_age >= cutoff
+// Whether the open period tries this cutoff with the floor at this level, if it ends at this time.
+pub spec fn Tenant.is_trying_pair(self, cutoff: Duration, level: Int, end: Moment) -> Bool {
+  require 0 <= level < @policy().floors.size
+
+  @tuner.beginning is some(began) and began.at < end and began.idle_age_at(level) >= cutoff
 }
 
-pub spec fn Tenant.has_tried(self, cutoff: Duration) -> Bool { cutoff <= @tuner.tried_up_to(0) }
+pub spec fn Tenant.has_tried_pair(self, cutoff: Duration, level: Int) -> Bool {
+  require 0 <= level < @policy().floors.size
+
+  cutoff <= @tuner.tried_up_to(level)
+}
+
+// The same two for the lowest floor, which is all that a caller with no floors needs in its claims.
+pub spec fn Tenant.is_trying(self, cutoff: Duration, end: Moment) -> Bool {
+  @is_trying_pair(cutoff, 0, end)
+}
+
+pub spec fn Tenant.has_tried(self, cutoff: Duration) -> Bool { @has_tried_pair(cutoff, 0) }
+
+// Whether there's a pair in force, and this one neither saves more nor wins a tie with it.
+spec fn Tenant.does_as_well_as(self, cutoff: Duration, floor: Int, now: Moment) -> Bool {
+  @cutoff() is some(age)
+    and @floor() is some(size)
+    and planning.does_as_well(age, size, cutoff, floor, @items.values(), now)
+}
 
 // Whether every item that was pinned still is.
 spec fn Tenant.keeps_pins_of(self, before: Tenant<Id>) -> Bool {
@@ -497,26 +559,25 @@ spec fn Tenant.keeps_uses_of(self, before: Tenant<Id>) -> Bool {
   }
 }
 
-// Whether the cutoff at this position would have kept the limit in every recent period.
-spec fn Tenant.always_kept_limit(self, position: Int) -> Bool {
-  require 0 <= position < @policy().cutoffs.size
+// Whether this pair would have kept the limit in every recent period.
+spec fn Tenant.always_kept_limit(self, level: Int, position: Int) -> Bool {
+  require @tuner.has_pair(level, position)
 
-  every period in @recent_periods() { period.recalls_by_cutoff[position] <= @policy().recall_limit }
+  every period in @recent_periods() {
+    recalls_of(period, level, position) <= @policy().recall_limit
+  }
 }
 
-// Whether the open period has no recalls yet, either reported or under any cutoff.
-spec fn has_counted_nothing(tuner: Tuner) -> Bool {
-  tuner.recalls == 0
-    and every i in 0..tuner.policy.cutoffs.size { tuner.ages_at_use.reaching(i) == 0 }
-}
-
-// Whether a use of this item added one recall to each cutoff that would have moved it, and none to
-// the rest. Those are the cutoffs that it reached by the time it was used, and by the time of any
-// pin.
+// Whether a use of this item added one recall to each pair that would have moved it, and none to
+// the rest. Those have a floor that covered it, and a cutoff that it reached by the time it was
+// used, and by the time of any pin.
 spec fn counted_use(before: Tuner, after: Tuner, item: Item, at: Moment) -> Bool {
-  after.policy == before.policy and every i, cutoff in before.policy.cutoffs {
-    had_moved = at - item.last_used >= cutoff
-      and if item.pinned_since is some(pinned) { pinned - item.last_used >= cutoff }
-    after.ages_at_use.reaching(i) == before.ages_at_use.reaching(i) + Int(had_moved)
+  after.policy == before.policy and every level, floor in before.policy.floors {
+    every i, cutoff in before.policy.cutoffs {
+      had_moved = item.is_covered_by(floor)
+        and at - item.last_used >= cutoff
+        and if item.pinned_since is some(pinned) { pinned - item.last_used >= cutoff }
+      after.counted(level, i) == before.counted(level, i) + Int(had_moved)
+    }
   }
 }

@@ -76,26 +76,34 @@ pub fn moves_after_access(
 }
 
 pub fn run_period(edit tenant: Tenant<Text>, start: Moment, reports: [Report], end: Moment) {
-  // A period tries just the cutoffs that an unpinned item had reached at the close that began it,
-  // whatever is reported during it, and none unless it ends later. What was tried stays tried.
-  claim every cutoff in (old tenant).policy().cutoffs {
-    was_tried = (old tenant).has_tried(cutoff) or (old tenant).is_trying(cutoff, start)
-    was_reached = any id: Text {
-      (old tenant).get(id) is some(item)
-        and item.pinned_since is none
-        and start - item.last_used >= cutoff
-    }
+  // A period tries a floor with just the cutoffs that a covered, unpinned item had reached at the
+  // close that began it, whatever is reported during it, and none unless it ends later. What was
+  // tried stays tried.
+  claim every level, floor in (old tenant).policy().floors {
+    every cutoff in (old tenant).policy().cutoffs {
+      was_tried = (old tenant).has_tried_pair(cutoff, level)
+        or (old tenant).is_trying_pair(cutoff, level, start)
+      was_reached = any id: Text {
+        (old tenant).get(id) is some(item)
+          and item.pinned_since is none
+          and (item.bytes >= floor or item.tier is :slow)
+          and start - item.last_used >= cutoff
+      }
 
-    tenant.has_tried(cutoff) == (was_tried or (was_reached and start < end))
+      tenant.has_tried_pair(cutoff, level) == (was_tried or (was_reached and start < end))
+    }
   }
 
   tenant.close_period(start)
   spec begun = tenant
   for report in reports {
     invariant tenant.policy().cutoffs == begun.policy().cutoffs
-    invariant every cutoff in begun.policy().cutoffs {
-      tenant.has_tried(cutoff) == begun.has_tried(cutoff)
-        and tenant.is_trying(cutoff, end) == begun.is_trying(cutoff, end)
+    invariant tenant.policy().floors == begun.policy().floors
+    invariant every level in 0..begun.policy().floors.size {
+      every cutoff in begun.policy().cutoffs {
+        tenant.has_tried_pair(cutoff, level) == begun.has_tried_pair(cutoff, level)
+          and tenant.is_trying_pair(cutoff, level, end) == begun.is_trying_pair(cutoff, level, end)
+      }
     }
 
     if report is :close_period(_) { break }
@@ -121,8 +129,12 @@ pub fn cutoff_of_young_tenant(
       if tenant.get(id) is some(item) { item.last_used >= start }
     }
 
-    invariant every cutoff in tenant.policy().cutoffs {
-      if tenant.has_tried(cutoff) or tenant.is_trying(cutoff, now) { now - start > cutoff }
+    invariant every level in 0..tenant.policy().floors.size {
+      every cutoff in tenant.policy().cutoffs {
+        if tenant.has_tried_pair(cutoff, level) or tenant.is_trying_pair(cutoff, level, now) {
+          now - start > cutoff
+        }
+      }
     }
 
     if report is :add(_, _, last_used) and last_used < start { break }
@@ -133,7 +145,9 @@ pub fn cutoff_of_young_tenant(
   tenant.cutoff()
 }
 
-pub proof fn reads_back(tenant: Tenant<Text>) {
+pub fn restart(tenant: Tenant<Text>) -> Tenant<Text>? {
   // A restart loses nothing, whenever the tenant was saved.
-  claim bytes.try_decode<Tenant<Text>>(bytes.encode(tenant)) == tenant
+  claim result == tenant
+
+  bytes.try_decode<Tenant<Text>>(bytes.encode(tenant))
 }

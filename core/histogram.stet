@@ -21,7 +21,7 @@ pub type Histogram { pub readonly cutoffs: Cutoffs, buckets: List<Weight> }
 pub Histogram is Bytes
 
 pub fn Histogram.new(take cutoffs: Cutoffs) -> Histogram {
-  claim result.cutoffs == old cutoffs
+  claim result.cutoffs == old cutoffs and result.total_weight() == 0
   claim every i in 0..result.cutoffs.size { result.reaching(i) == 0 }
 
   buckets: List<Weight> = List.filled(cutoffs.size + 1, 0)
@@ -38,12 +38,19 @@ pub fn Histogram.add(edit self, age: Duration, weight: Weight) {
 }
 
 pub fn Histogram.bucket_of(self, age: Duration) -> Int {
+  claim every i, cutoff in @cutoffs { (i < result) == (age >= cutoff) }
+
   @cutoffs.partition_point(cutoff => cutoff <= age)
 }
 
 pub fn Histogram.add_to(edit self, bucket: Int, weight: Weight) {
   proved require 0 <= bucket <= @cutoffs.size
+  claim @total_weight() == (old self).total_weight() + weight
+  claim every i in 0..@cutoffs.size {
+    @reaching(i) == (old self).reaching(i) + if i < bucket { weight } else { 0 }
+  }
 
+  prove @buckets[bucket] <= @total_weight()
   @buckets[bucket] = count.add(@buckets[bucket], weight)
 }
 
@@ -60,6 +67,7 @@ pub fn Histogram.totals(self) -> List<Int> {
     invariant total == @buckets[i + 1..].sum()
     invariant every done in i..@cutoffs.size { totals[done] == @reaching(done) }
 
+    prove 0 <= total + @buckets[i + 1] <= @total_weight()
     total = count.add(total, @buckets[i + 1])
     totals[i] = total
   }
@@ -77,10 +85,50 @@ pub fn totals_by_floor(bands: [Histogram], cutoffs: Cutoffs) -> List<List<Int>> 
     totals.size == cutoffs.size and every i, total in totals { total == reaching(bands, level, i) }
   }
 
-  var rows = bands.map(band => band.totals())
-  for level in reverse 1..bands.size {
-    rows[level - 1] =
-      List.filled_by(cutoffs.size, i => count.add(rows[level - 1][i], rows[level][i]))
+  // A longer cutoff or a higher floor never has more.
+  claim every level, totals in result {
+    every i, total in totals {
+      total >= 0
+        and (i == 0 or total <= totals[i - 1])
+        and (level == 0 or total <= result[level - 1][i])
+    }
+  }
+
+  var running = List.filled(cutoffs.size, 0)
+  var rows = List.filled(bands.size, running)
+  for level in reverse 0..bands.size {
+    invariant rows.size == bands.size and running.size == cutoffs.size
+    invariant every i, total in running { total == reaching(bands, level, i) }
+    invariant every done in level..bands.size {
+      rows[done].size == cutoffs.size
+        and every i, total in rows[done] { total == reaching(bands, done, i) }
+    }
+
+    prove bands[level].total_weight() <= bands.sum(band => band.total_weight())
+    own = bands[level].totals()
+    for position, more in own {
+      invariant running.size == cutoffs.size and every i, total in running {
+        total == reaching(bands, if i < position { level } else { level + 1 }, i)
+      }
+
+      prove running[position] + more == reaching(bands, level, position)
+      prove 0 <= running[position] + more <= bands.sum(band => band.total_weight())
+      running[position] = count.add(running[position], more)
+    }
+
+    rows[level] = running
+  }
+
+  prove every level in 0..bands.size {
+    every i in 1..cutoffs.size { reaching(bands, level, i) <= reaching(bands, level, i - 1) }
+  } by {
+    reaching_falls(bands, level, i - 1, level, i)
+  }
+
+  prove every level in 1..bands.size {
+    every i in 0..cutoffs.size { reaching(bands, level, i) <= reaching(bands, level - 1, i) }
+  } by {
+    reaching_falls(bands, level - 1, i, level, i)
   }
 
   rows
@@ -89,13 +137,52 @@ pub fn totals_by_floor(bands: [Histogram], cutoffs: Cutoffs) -> List<List<Int>> 
 // The total weight that the floor at this level covers, and that reaches the cutoff at this
 // position.
 pub spec fn reaching(bands: [Histogram], level: Int, position: Int) -> Int {
-  require 0 <= level <= bands.size
+  opaque
 
-  bands[level..].sum(band => if 0 <= position < band.cutoffs.size {
-    band.reaching(position)
-  } else {
-    0
-  })
+  require 0 <= level <= bands.size and position >= 0
+  claim 0 <= result <= bands.sum(band => band.total_weight())
+
+  bands[level..].sum(band => band.weight_past(position))
+}
+
+pub proof fn reaching_falls(
+  bands: [Histogram],
+  lower: Int,
+  shorter: Int,
+  level: Int,
+  position: Int,
+) {
+  require 0 <= lower <= level <= bands.size and 0 <= shorter <= position
+  claim reaching(bands, level, position) <= reaching(bands, lower, shorter)
+
+  sum_le(bands[level..], band => band.weight_past(position), band => band.weight_past(shorter))
+}
+
+// Changing one band changes each floor up to its own by as much.
+pub proof fn reaching_after_change(before: [Histogram], after: [Histogram], top: Int) {
+  require 0 <= top < before.size, after.size == before.size
+  require after == before.with_item_at(top, after[top]), after[top].cutoffs == before[top].cutoffs
+  claim every level in 0..before.size {
+    every i in 0..before[top].cutoffs.size {
+      reaching(after, level, i)
+        == reaching(before, level, i)
+          + if level <= top { after[top].reaching(i) - before[top].reaching(i) } else { 0 }
+    }
+  } by {
+    if level <= top {
+      prove after[level..] == before[level..].with_item_at(top - level, after[top])
+      sum_with(before[level..], top - level, after[top], band => band.weight_past(i))
+    } else {
+      prove after[level..] == before[level..]
+    }
+  }
+}
+
+// The same as `Histogram.reaching`, but for any position, as a sum over bands needs.
+spec fn Histogram.weight_past(self, position: Int) -> Int {
+  claim 0 <= result <= @total_weight()
+
+  if 0 <= position < @cutoffs.size { @reaching(position) } else { 0 }
 }
 
 // The total weight of the ages that reach the cutoff at this position.

@@ -56,26 +56,55 @@ pub fn longest_idle_ages<Id: Key>(
     }
   }
 
-  claim every level, floor in floors {
-    result[level] == 0s or any id: Id {
-      items.get(id) is some(item)
-        and item.pinned_since is none
-        and item.is_covered_by(floor)
-        and now - item.last_used == result[level]
-    }
-  }
+  claim every level, floor in floors { is_idle_age(result[level], items, floor, now) }
 
   var longest = List.filled(floors.size, 0s)
   for _, item in items {
+    invariant longest.size == floors.size
+    invariant every level, floor in floors { is_idle_age(longest[level], items, floor, now) }
+    invariant every id: Id {
+      if not _rest.has(id)
+          and items.get(id) is some(done)
+          and done.pinned_since is none
+          and done.top_level(floors) is some(top) {
+        now - done.last_used <= max(longest[top], longest[floors.size - 1])
+      }
+    }
+
     // The highest floor's age counts for every floor, so most items needn't look for their own.
     age = item.idle_age(now)
     if item.is_pinned() or age <= longest[floors.size - 1] { continue }
     if item.top_level(floors) is some(top) { longest[top] = max(longest[top], age) }
   }
 
+  spec by_top = longest
   for level in reverse 1..floors.size {
+    invariant longest.size == floors.size
+    invariant every other, floor in floors {
+      is_idle_age(longest[other], items, floor, now) and longest[other] >= by_top[other]
+    }
+
+    invariant every done in level - 1..floors.size {
+      every top in done..floors.size { longest[done] >= by_top[top] }
+    }
+
     longest[level - 1] = max(longest[level - 1], longest[level])
   }
 
   longest
+}
+
+// Whether this is zero, or the idle age of an unpinned item that the floor covers.
+pub spec fn is_idle_age<Id: Key>(
+  age: Duration,
+  items: Map<Id, Item>,
+  floor: Int,
+  now: Moment,
+) -> Bool {
+  age == 0s or any id: Id {
+    items.get(id) is some(item)
+      and item.pinned_since is none
+      and item.is_covered_by(floor)
+      and now - item.last_used == age
+  }
 }

@@ -2,7 +2,7 @@
 
 import ./histogram { Histogram }
 import ./item { Item }
-import ./tuner { Policy, Tuner, recalls_of }
+import ./tuner { Pair, Policy, Tuner, recalls_of }
 
 pub data Plan<Id: Owned> {
   cutoff: Duration?,
@@ -52,11 +52,26 @@ pub fn moves<Id: Key + Owned + Copy>(
 
 pub fn alternatives<Id: Key>(items: Map<Id, Item>, tuner: Tuner, now: Moment) -> List<Alternative> {
   proved require items.values().sum(item => item.bytes) <= Int.max_value()
+  claim never panics
+  spec width = tuner.policy.cutoffs.size
+  claim result.size == tuner.policy.floors.size * width
+  claim every at, shown in result { describes(shown, at / width, at % width, items, tuner, now) }
 
   savings = savings_of(items, tuner.policy, now)
   var listed = List<Alternative>()
   for level, floor in tuner.policy.floors {
+    invariant listed.size == level * width
+    invariant every at, shown in listed {
+      describes(shown, at / width, at % width, items, tuner, now)
+    }
+
     for i, cutoff in tuner.policy.cutoffs {
+      invariant listed.size == level * width + i
+      invariant every at, shown in listed {
+        describes(shown, at / width, at % width, items, tuner, now)
+      }
+
+      prove listed.size / width == level and listed.size % width == i
       recalls = tuner.recent.map(period => recalls_of(period, level, i))
       listed.push(Alternative {
         cutoff,
@@ -78,22 +93,164 @@ pub data Savings { saved: List<List<Int>>, to_move: List<List<Int>> }
 
 pub fn savings_of<Id: Key>(items: Map<Id, Item>, policy: Policy, now: Moment) -> Savings {
   proved require items.values().sum(item => item.bytes) <= Int.max_value()
+  claim never panics
+  claim result.saved.size == policy.floors.size and result.to_move.size == policy.floors.size
+  claim every level, floor in policy.floors {
+    result.saved[level].size == policy.cutoffs.size
+      and result.to_move[level].size == policy.cutoffs.size
+      and every i, cutoff in policy.cutoffs {
+        result.saved[level][i] == items.values().sum(item => cold_bytes(item, cutoff, floor, now))
+          and result.to_move[level][i]
+            == items.values().sum(item => due_bytes(item, cutoff, floor, now))
+      }
+  }
 
   // Every floor covers the slow items, so they need only one histogram.
   var slow_ages = Histogram.new(policy.cutoffs)
   var fast_bands = List.filled(policy.floors.size, slow_ages)
+  prove fast_bands.sum(band => band.total_weight()) == 0
   for _, item in items {
+    invariant slow_ages.cutoffs == policy.cutoffs and fast_bands.size == policy.floors.size
+    invariant every band in fast_bands { band.cutoffs == policy.cutoffs }
+
+    // No sum overflows, since the histograms only ever hold a part of the tenant's total.
+    invariant slow_ages.total_weight()
+        + fast_bands.sum(band => band.total_weight())
+        + _rest.entry_list().sum(entry => entry.value.bytes)
+      <= Int.max_value()
+
+    // Each pair's bytes to move so far, with those of the items to come, make up the whole of them.
+    invariant every level, floor in policy.floors {
+      every i, cutoff in policy.cutoffs {
+        histogram.reaching(fast_bands, level, i)
+            + _rest.entry_list().sum(entry => due_bytes(entry.value, cutoff, floor, now))
+          == items.values().sum(other => due_bytes(other, cutoff, floor, now))
+      }
+    }
+
+    // The same goes for its savings.
+    invariant every level, floor in policy.floors {
+      every i, cutoff in policy.cutoffs {
+        histogram.reaching(fast_bands, level, i)
+            + slow_ages.reaching(i)
+            + _rest.entry_list().sum(entry => cold_bytes(entry.value, cutoff, floor, now))
+          == items.values().sum(other => cold_bytes(other, cutoff, floor, now))
+      }
+    }
+
+    prove fast_bands.sum(band => band.total_weight()) >= 0
+    prove slow_ages.total_weight() >= 0
+    prove slow_ages.total_weight() + fast_bands.sum(band => band.total_weight()) + item.bytes
+      <= Int.max_value()
     if item.is_pinned() { continue }
     if item.tier is :slow {
       slow_ages.add(item.idle_age(now), item.bytes)
     } else if item.top_level(policy.floors) is some(top) {
+      spec before = fast_bands
+      prove fast_bands[top].total_weight() <= fast_bands.sum(band => band.total_weight())
       fast_bands[top].add(item.idle_age(now), item.bytes)
+      proof histogram.reaching_after_change(before, fast_bands, top)
     }
   }
 
+  prove 0 <= fast_bands.sum(band => band.total_weight()) <= Int.max_value()
+  prove 0 <= slow_ages.total_weight() <= Int.max_value()
   moved = slow_ages.totals()
   to_move = histogram.totals_by_floor(fast_bands, policy.cutoffs)
-  Savings { saved: to_move.map(row => List.filled_by(moved.size, i => row[i] + moved[i])), to_move }
+  prove every total in moved { 0 <= total <= slow_ages.total_weight() }
+  prove every row in to_move {
+    every total in row { 0 <= total <= fast_bands.sum(band => band.total_weight()) }
+  }
+
+  prove slow_ages.total_weight() + fast_bands.sum(band => band.total_weight()) <= Int.max_value()
+  prove every row in to_move {
+    every i, total in moved { 0 <= row[i] + total <= Int.max_value() }
+  }
+
+  var saved = List<List<Int>>()
+  for level, row in to_move {
+    invariant saved.size == level and every done, sums in saved {
+      sums.size == moved.size and every i, sum in sums { sum == to_move[done][i] + moved[i] }
+    }
+
+    saved.push(List.filled_by(moved.size, i => {
+      prove 0 <= row[i] + moved[i] <= Int.max_value()
+      row[i] + moved[i]
+    }))
+  }
+
+  Savings { saved, to_move }
+}
+
+// Returns a number for each pair, with a row for each floor, which ranks the pairs as their savings
+// do.
+pub fn ranking<Id: Key>(items: Map<Id, Item>, policy: Policy, now: Moment) -> List<List<Int>> {
+  proved require items.values().sum(item => item.bytes) <= Int.max_value()
+  claim result.size == policy.floors.size
+    and every row in result { row.size == policy.cutoffs.size }
+  claim every level, size in policy.floors {
+    every position, age in policy.cutoffs {
+      every other, floor in policy.floors {
+        every i, cutoff in policy.cutoffs {
+          if Pair { level, position }.is_no_worse(other, i, result) {
+            does_as_well(age, size, cutoff, floor, items.values(), now)
+          }
+        }
+      }
+    }
+  } by {
+    longer_saves_no_more(items.values(), age, cutoff, floor, now)
+  }
+
+  // Adding up the savings is most of a close's work. With one floor, a longer cutoff never saves
+  // more, so calling them all a tie gives the same choice.
+  if policy.floors.size == 1 { return [List.filled(policy.cutoffs.size, 0)] }
+  savings_of(items, policy, now).saved
+}
+
+// Whether the pair of this age and size saves at least as much as that of this cutoff and floor. If
+// it saves the same, it has to be the shorter, or else as short and no higher.
+pub spec fn does_as_well(
+  age: Duration,
+  size: Int,
+  cutoff: Duration,
+  floor: Int,
+  items: [Item],
+  now: Moment,
+) -> Bool {
+  ours = items.sum(item => cold_bytes(item, age, size, now))
+  theirs = items.sum(item => cold_bytes(item, cutoff, floor, now))
+  ours > theirs or (ours == theirs and (age < cutoff or (age == cutoff and size <= floor)))
+}
+
+// Whether this alternative is exactly right for the floor at this level and the cutoff at this
+// position.
+pub spec fn describes<Id: Key>(
+  shown: Alternative,
+  level: Int,
+  position: Int,
+  items: Map<Id, Item>,
+  tuner: Tuner,
+  now: Moment,
+) -> Bool {
+  if not tuner.has_pair(level, position) { return false }
+  cutoff = tuner.policy.cutoffs[position]
+  floor = tuner.policy.floors[level]
+  has_recalls = if tuner.recent.last() is some(latest) {
+    shown.latest_recalls == recalls_of(latest, level, position)
+      and shown.worst_recalls is some(worst)
+      and tuner.recent.any(period => recalls_of(period, level, position) == worst)
+      and tuner.recent.all(period => recalls_of(period, level, position) <= worst)
+  } else {
+    shown.latest_recalls is none and shown.worst_recalls is none
+  }
+
+  shown.cutoff == cutoff
+    and shown.floor == floor
+    and shown.is_tried == (cutoff <= tuner.tried_up_to(level))
+    and shown.saved_bytes == items.values().sum(item => cold_bytes(item, cutoff, floor, now))
+    and shown.bytes_to_move == items.values().sum(item => due_bytes(item, cutoff, floor, now))
+    and has_recalls
 }
 
 // What an item adds to a pair's savings.
@@ -105,4 +262,17 @@ pub spec fn cold_bytes(item: Item, cutoff: Duration, floor: Int, now: Moment) ->
 // The part of that which has yet to move.
 pub spec fn due_bytes(item: Item, cutoff: Duration, floor: Int, now: Moment) -> Int {
   if item.tier is :fast { cold_bytes(item, cutoff, floor, now) } else { 0 }
+}
+
+proof fn longer_saves_no_more(
+  items: [Item],
+  shorter: Duration,
+  longer: Duration,
+  floor: Int,
+  now: Moment,
+) {
+  claim if shorter <= longer {
+    items.sum(item => cold_bytes(item, longer, floor, now))
+      <= items.sum(item => cold_bytes(item, shorter, floor, now))
+  }
 }

@@ -36,8 +36,17 @@ pub data Period {
 
 // How many recalls each pair would have caused, in the order of a plan's alternatives.
 pub fn Period.recalls_by_pair(self) -> List<Int> {
+  spec width = @recalls_by_cutoff.size
+  spec is_even = width > 0 and every row in @higher_recalls { row.size == width }
+  claim if is_even { lists_floors(result, self, @higher_recalls.size + 1) }
+
   var recalls = copy @recalls_by_cutoff
-  for row in @higher_recalls { recalls.extend(row) }
+  for n, row in @higher_recalls {
+    invariant if is_even { lists_floors(recalls, self, n + 1) }
+
+    recalls.extend(row)
+  }
+
   recalls
 }
 
@@ -47,6 +56,7 @@ pub fn recalls_of(period: Period, level: Int, position: Int) -> Int {
   proved require 0 <= level <= period.higher_recalls.size
   proved require 0 <= position < period.recalls_by_cutoff.size
   proved require level == 0 or position < period.higher_recalls[level - 1].size
+  claim never panics
 
   if level == 0 {
     period.recalls_by_cutoff[position]
@@ -116,9 +126,10 @@ pub type Tuner {
   }
   // The same goes for each higher floor, which never has more recalls than the one below it.
   claim every period in @recent {
-    every below, row in period.higher_recalls {
+    every n, row in period.higher_recalls {
       every i, recalls in row {
-        0 <= recalls <= recalls_of(period, below, i) and (i == 0 or recalls <= row[i - 1])
+        below = if n == 0 { period.recalls_by_cutoff[i] } else { period.higher_recalls[n - 1][i] }
+        0 <= recalls <= below and (i == 0 or recalls <= row[i - 1])
       }
     }
   }
@@ -126,6 +137,8 @@ pub type Tuner {
 pub Tuner is Bytes
 
 pub fn Tuner.new(policy: Policy) -> Tuner {
+  claim result.has_counted_nothing()
+
   empty = Histogram.new(policy.cutoffs)
   Tuner {
     policy,
@@ -153,6 +166,11 @@ pub fn Tuner.tried_up_to(self, level: Int) -> Duration {
 // up to this level.
 pub fn Tuner.count_use(edit self, age: Duration, top: Int) {
   proved require 0 <= top < @policy.floors.size
+  claim every level in 0..@policy.floors.size {
+    every i, cutoff in @policy.cutoffs {
+      @counted(level, i) == (old self).counted(level, i) + Int(age >= cutoff and level <= top)
+    }
+  }
 
   // Every band has the same buckets. Searching a fixed one lets the processor do this while it's
   // still finding `top`.
@@ -162,6 +180,8 @@ pub fn Tuner.count_use(edit self, age: Duration, top: Int) {
   } else {
     @higher_ages_at_use[top - 1].add_to(bucket, 1)
   }
+
+  proof histogram.reaching_after_change((old self).bands(), @bands(), top)
 }
 
 pub fn Tuner.count_recall(edit self) { @recalls = count.add(@recalls, 1) }
@@ -171,13 +191,17 @@ pub fn Tuner.set_recall_limit(edit self, limit: Count) { @policy.recall_limit = 
 // `savings` has a row for each floor, with a number for each cutoff.
 pub fn Tuner.close_period(edit self, next: Beginning, savings: [List<Int>]) -> Period {
   proved require next.higher_idle_ages.size == @policy.floors.size - 1
+  proved require @has_every_pair(savings)
   claim @policy == old @policy and @periods_closed == old @periods_closed + 1
 
   // The period holds what was counted, and joins the window. The next one starts from nothing.
-  claim result.recalls == old @recalls and @recalls == 0
+  claim result.recalls == old @recalls and @has_counted_nothing()
   claim result.broke_limit == (result.recalls > @policy.recall_limit)
-  claim every i in 0..@policy.cutoffs.size {
-    result.recalls_by_cutoff[i] == (old @ages_at_use).reaching(i) and @ages_at_use.reaching(i) == 0
+  claim @fits(result)
+  claim every level in 0..@policy.floors.size {
+    every i in 0..@policy.cutoffs.size {
+      recalls_of(result, level, i) == (old self).counted(level, i)
+    }
   }
 
   claim @recent == (old @recent + [result])[max(0, old @recent.size + 1 - @policy.window)..]
@@ -192,13 +216,14 @@ pub fn Tuner.close_period(edit self, next: Beginning, savings: [List<Int>]) -> P
       }
   }
 
-  // The new cutoff is one that's allowed, and no shorter one is.
-  claim if @cutoff is some(chosen) {
-    any i, cutoff in @policy.cutoffs { cutoff == chosen and @allows(i, result, old @cutoff) }
-  }
-
-  claim every i, cutoff in @policy.cutoffs {
-    if @allows(i, result, old @cutoff) { @cutoff is some(chosen) and chosen <= cutoff }
+  // The new pair is one that's allowed, and no other that's allowed is better.
+  claim if @pair() is some(chosen) { @allows(chosen.level, chosen.position, result, old self) }
+  claim every level in 0..@policy.floors.size {
+    every i in 0..@policy.cutoffs.size {
+      if @allows(level, i, result, old self) {
+        @pair() is some(chosen) and chosen.is_no_worse(level, i, savings)
+      }
+    }
   }
 
   totals = histogram.totals_by_floor([@ages_at_use] + @higher_ages_at_use, @policy.cutoffs)
@@ -221,9 +246,10 @@ pub fn Tuner.close_period(edit self, next: Beginning, savings: [List<Int>]) -> P
   @recent.push(period)
   if @recent.size > @policy.window { _ = @recent.remove(0) }
 
-  best = @best_choice(period, savings)
-  @cutoff = best?.cutoff
+  best = @best_pair(period, savings)
+  @cutoff = best.map(pair => @policy.cutoffs[pair.position])
   @level = best?.level else 0
+  prove @pair() == best
   period
 }
 
@@ -237,16 +263,41 @@ fn Tuner.tried_after_close(self, level: Int, end: Moment) -> Duration {
   }
 }
 
-data Choice { cutoff: Duration, level: Int, saved_bytes: Int }
+// A floor and a cutoff, by where they are in the policy.
+pub data Pair { level: Int, position: Int }
 
-fn Tuner.best_choice(self, latest: Period, savings: [List<Int>]) -> Choice? {
+fn Tuner.best_pair(self, latest: Period, savings: [List<Int>]) -> Pair? {
+  proved require @fits(latest) and @has_every_pair(savings)
+  claim if result is some(chosen) { @offers(chosen, latest) }
+  claim every i in 0..@policy.cutoffs.size {
+    every level in 0..@policy.floors.size { @cannot_beat(result, level, i, latest, savings) }
+  }
+
   // The first of a tie stays, so the order of these loops is the rule for ties.
-  var best: Choice? = none
-  for position, cutoff in @policy.cutoffs {
-    for level in 0..@policy.floors.size {
-      saved_bytes = savings[level][position]
-      if best is some(earlier) and earlier.saved_bytes >= saved_bytes { continue }
-      if @may_choose(level, position, latest) { best = Choice { cutoff, level, saved_bytes } }
+  var best: Pair? = none
+  for position in 0..@policy.cutoffs.size {
+    invariant if best is some(chosen) { @offers(chosen, latest) and chosen.position < position }
+    invariant every i in 0..position {
+      every other in 0..@policy.floors.size { @cannot_beat(best, other, i, latest, savings) }
+    }
+
+    for level, row in savings {
+      invariant if best is some(chosen) {
+        @offers(chosen, latest)
+          and (chosen.position < position or (chosen.position == position and chosen.level < level))
+      }
+
+      invariant every i in 0..position {
+        every other in 0..@policy.floors.size { @cannot_beat(best, other, i, latest, savings) }
+      }
+
+      invariant every lower in 0..level { @cannot_beat(best, lower, position, latest, savings) }
+
+      if best is some(earlier) and savings[earlier.level][earlier.position] >= row[position] {
+        continue
+      }
+
+      if @may_choose(level, position, latest) { best = Pair { level, position } }
     }
   }
 
@@ -254,6 +305,11 @@ fn Tuner.best_choice(self, latest: Period, savings: [List<Int>]) -> Choice? {
 }
 
 fn Tuner.may_choose(self, level: Int, position: Int, latest: Period) -> Bool {
+  proved require @has_pair(level, position) and @fits(latest)
+  claim if latest.broke_limit == (latest.recalls > @policy.recall_limit) {
+    result == @allows(level, position, latest, self)
+  }
+
   cutoff = @policy.cutoffs[position]
   if @periods_closed < @policy.warm_up or cutoff > @tried_up_to(level) { return false }
 
@@ -265,24 +321,115 @@ fn Tuner.may_choose(self, level: Int, position: Int, latest: Period) -> Bool {
 
 // The latest period is never let off as an outlier, since it may be the start of a new pattern.
 fn Tuner.is_cautious(self, level: Int, position: Int, latest: Period) -> Bool {
+  proved require @has_pair(level, position) and @fits(latest)
+
   limit = @policy.recall_limit
   if recalls_of(latest, level, position) > limit { return false }
   kept = @recent.count(period => recalls_of(period, level, position) <= limit)
   kept * 100 >= @recent.size * @policy.percentile
 }
 
-// Whether the cutoff at this position may follow the previous one, once the latest period is in the
+// Whether this pair may follow the one that was in force before, once the latest period is in the
 // window.
-pub spec fn Tuner.allows(self, position: Int, latest: Period, previous: Duration?) -> Bool {
-  require 0 <= position < @policy.cutoffs.size and position < latest.recalls_by_cutoff.size
+pub spec fn Tuner.allows(self, level: Int, position: Int, latest: Period, before: Tuner) -> Bool {
+  require @has_pair(level, position) and @fits(latest)
 
   limit = @policy.recall_limit
-  breaches = @recent.count(period => period.recalls_by_cutoff[position] > limit)
-  is_no_shorter = previous is some(age) and @policy.cutoffs[position] >= age
+  breaches = @recent.count(period => recalls_of(period, level, position) > limit)
+  is_no_shorter = before.cutoff is some(age) and @policy.cutoffs[position] >= age
+  is_no_lower = before.floor() is some(floor) and @policy.floors[level] >= floor
 
   @periods_closed >= @policy.warm_up
-    and @policy.cutoffs[position] <= @tried_up_to(0)
-    and latest.recalls_by_cutoff[position] <= limit
+    and @policy.cutoffs[position] <= @tried_up_to(level)
+    and recalls_of(latest, level, position) <= limit
     and breaches * 100 <= @recent.size * (100 - @policy.percentile)
-    and (latest.recalls <= limit or is_no_shorter)
+    and (latest.recalls <= limit or (is_no_shorter and is_no_lower))
+}
+
+// How many of the open period's uses count against this pair.
+pub spec fn Tuner.counted(self, level: Int, position: Int) -> Int {
+  require @has_pair(level, position)
+
+  histogram.reaching(@bands(), level, position)
+}
+
+pub spec fn Tuner.bands(self) -> [Histogram] { [@ages_at_use] + @higher_ages_at_use }
+
+// Whether the open period has no recalls yet, either reported or under any pair.
+pub spec fn Tuner.has_counted_nothing(self) -> Bool {
+  @recalls == 0 and every level in 0..@policy.floors.size {
+    every i in 0..@policy.cutoffs.size { @counted(level, i) == 0 }
+  }
+}
+
+pub spec fn Tuner.has_pair(self, level: Int, position: Int) -> Bool {
+  0 <= level < @policy.floors.size and 0 <= position < @policy.cutoffs.size
+}
+
+pub spec fn Tuner.has_every_pair(self, rows: [List<Int>]) -> Bool {
+  rows.size == @policy.floors.size and every row in rows { row.size == @policy.cutoffs.size }
+}
+
+// Whether the period has a count for each pair.
+pub spec fn Tuner.fits(self, period: Period) -> Bool {
+  period.recalls_by_cutoff.size == @policy.cutoffs.size
+    and period.higher_recalls.size == @policy.floors.size - 1
+    and every row in period.higher_recalls { row.size == @policy.cutoffs.size }
+}
+
+// Whether these are the period's recalls for this many floors, one floor after another.
+pub spec fn lists_floors(listed: [Int], period: Period, floor_count: Int) -> Bool {
+  width = period.recalls_by_cutoff.size
+  width > 0
+    and period.higher_recalls.all(row => row.size == width)
+    and floor_count <= period.higher_recalls.size + 1
+    and listed.size == floor_count * width
+    and every i, recalls in listed { recalls == recalls_of(period, i / width, i % width) }
+}
+
+// The pair in force.
+pub spec fn Tuner.pair(self) -> Pair? {
+  claim if result is some(pair) {
+    @has_pair(pair.level, pair.position)
+      and pair.level == @level
+      and @cutoff == @policy.cutoffs[pair.position]
+  } else {
+    @cutoff is none
+  }
+
+  Pair { level: @level, position: try @policy.cutoffs.find(try @cutoff) }
+}
+
+spec fn Tuner.offers(self, pair: Pair, latest: Period) -> Bool {
+  require @fits(latest)
+
+  @has_pair(pair.level, pair.position) and @may_choose(pair.level, pair.position, latest)
+}
+
+// Whether the pair at this level and position can't be chosen, or is no better than the best one.
+spec fn Tuner.cannot_beat(
+  self,
+  best: Pair?,
+  level: Int,
+  position: Int,
+  latest: Period,
+  savings: [List<Int>],
+) -> Bool {
+  require @has_pair(level, position) and @fits(latest) and @has_every_pair(savings)
+
+  not @may_choose(level, position, latest)
+    or (best is some(chosen)
+      and @has_pair(chosen.level, chosen.position)
+      and chosen.is_no_worse(level, position, savings))
+}
+
+// Whether this saves more than another pair, or as much and doesn't lose the tie.
+pub spec fn Pair.is_no_worse(self, level: Int, position: Int, savings: [List<Int>]) -> Bool {
+  require 0 <= @level < savings.size and 0 <= @position < savings[@level].size
+  require 0 <= level < savings.size and 0 <= position < savings[level].size
+
+  ours = savings[@level][@position]
+  theirs = savings[level][position]
+  ours > theirs
+    or (ours == theirs and (@position < position or (@position == position and @level <= level)))
 }
