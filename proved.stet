@@ -97,8 +97,6 @@ pub fn run_period(edit tenant: Tenant<Text>, start: Moment, reports: [Report], e
   tenant.close_period(start)
   spec begun = tenant
   for report in reports {
-    invariant tenant.policy().cutoffs == begun.policy().cutoffs
-    invariant tenant.policy().floors == begun.policy().floors
     invariant every level in 0..begun.policy().floors.size {
       every cutoff in begun.policy().cutoffs {
         tenant.has_tried_pair(cutoff, level) == begun.has_tried_pair(cutoff, level)

@@ -171,9 +171,6 @@ pub proof fn reaching_after_change(before: [Histogram], after: [Histogram], top:
   } by {
     if level <= top {
       prove after[level..] == before[level..].with_item_at(top - level, after[top])
-      sum_with(before[level..], top - level, after[top], band => band.weight_past(i))
-    } else {
-      prove after[level..] == before[level..]
     }
   }
 }

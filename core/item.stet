@@ -60,8 +60,6 @@ pub fn longest_idle_ages<Id: Key>(
 
   var longest = List.filled(floors.size, 0s)
   for _, item in items {
-    invariant longest.size == floors.size
-    invariant every level, floor in floors { is_idle_age(longest[level], items, floor, now) }
     invariant every id: Id {
       if not _rest.has(id)
           and items.get(id) is some(done)
@@ -79,11 +77,6 @@ pub fn longest_idle_ages<Id: Key>(
 
   spec by_top = longest
   for level in reverse 1..floors.size {
-    invariant longest.size == floors.size
-    invariant every other, floor in floors {
-      is_idle_age(longest[other], items, floor, now) and longest[other] >= by_top[other]
-    }
-
     invariant every done in level - 1..floors.size {
       every top in done..floors.size { longest[done] >= by_top[top] }
     }

@@ -66,12 +66,6 @@ pub fn alternatives<Id: Key>(items: Map<Id, Item>, tuner: Tuner, now: Moment) ->
     }
 
     for i, cutoff in tuner.policy.cutoffs {
-      invariant listed.size == level * width + i
-      invariant every at, shown in listed {
-        describes(shown, at / width, at % width, items, tuner, now)
-      }
-
-      prove listed.size / width == level and listed.size % width == i
       recalls = tuner.recent.map(period => recalls_of(period, level, i))
       listed.push(Alternative {
         cutoff,

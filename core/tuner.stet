@@ -41,11 +41,7 @@ pub fn Period.recalls_by_pair(self) -> List<Int> {
   claim if is_even { lists_floors(result, self, @higher_recalls.size + 1) }
 
   var recalls = copy @recalls_by_cutoff
-  for n, row in @higher_recalls {
-    invariant if is_even { lists_floors(recalls, self, n + 1) }
-
-    recalls.extend(row)
-  }
+  for row in @higher_recalls { recalls.extend(row) }
 
   recalls
 }
@@ -276,7 +272,6 @@ fn Tuner.best_pair(self, latest: Period, savings: [List<Int>]) -> Pair? {
   // The first of a tie stays, so the order of these loops is the rule for ties.
   var best: Pair? = none
   for position in 0..@policy.cutoffs.size {
-    invariant if best is some(chosen) { @offers(chosen, latest) and chosen.position < position }
     invariant every i in 0..position {
       every other in 0..@policy.floors.size { @cannot_beat(best, other, i, latest, savings) }
     }
@@ -290,8 +285,6 @@ fn Tuner.best_pair(self, latest: Period, savings: [List<Int>]) -> Pair? {
       invariant every i in 0..position {
         every other in 0..@policy.floors.size { @cannot_beat(best, other, i, latest, savings) }
       }
-
-      invariant every lower in 0..level { @cannot_beat(best, lower, position, latest, savings) }
 
       if best is some(earlier) and savings[earlier.level][earlier.position] >= row[position] {
         continue
