@@ -147,10 +147,19 @@ pub fn savings_of<Id: Key>(items: Map<Id, Item>, policy: Policy, now: Moment) ->
     }
   }
 
+  add_up(slow_ages, fast_bands)
+}
+
+fn add_up(slow_ages: Histogram, fast_bands: [Histogram]) -> Savings {
+  proved require every band in fast_bands { band.cutoffs == slow_ages.cutoffs }
+  proved require slow_ages.total_weight() + fast_bands.sum(band => band.total_weight())
+    <= Int.max_value()
+  claim never panics
+
   prove 0 <= fast_bands.sum(band => band.total_weight()) <= Int.max_value()
   prove 0 <= slow_ages.total_weight() <= Int.max_value()
   moved = slow_ages.totals()
-  to_move = histogram.totals_by_floor(fast_bands, policy.cutoffs)
+  to_move = histogram.totals_by_floor(fast_bands, slow_ages.cutoffs)
   prove every total in moved { 0 <= total <= slow_ages.total_weight() }
   prove every row in to_move {
     every total in row { 0 <= total <= fast_bands.sum(band => band.total_weight()) }
