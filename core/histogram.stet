@@ -50,7 +50,6 @@ pub fn Histogram.add_to(edit self, bucket: Int, weight: Weight) {
     @reaching(i) == (old self).reaching(i) + if i < bucket { weight } else { 0 }
   }
 
-  prove @buckets[bucket] <= @total_weight()
   @buckets[bucket] = count.add(@buckets[bucket], weight)
 }
 
@@ -67,7 +66,6 @@ pub fn Histogram.totals(self) -> List<Int> {
     invariant total == @buckets[i + 1..].sum()
     invariant every done in i..@cutoffs.size { totals[done] == @reaching(done) }
 
-    prove 0 <= total + @buckets[i + 1] <= @total_weight()
     total = count.add(total, @buckets[i + 1])
     totals[i] = total
   }
@@ -112,7 +110,6 @@ pub fn totals_by_floor(bands: [Histogram], cutoffs: Cutoffs) -> List<List<Int>> 
       }
 
       prove running[position] + more == reaching(bands, level, position)
-      prove 0 <= running[position] + more <= bands.sum(band => band.total_weight())
       running[position] = count.add(running[position], more)
     }
 

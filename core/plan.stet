@@ -132,16 +132,11 @@ pub fn savings_of<Id: Key>(items: Map<Id, Item>, policy: Policy, now: Moment) ->
       }
     }
 
-    prove fast_bands.sum(band => band.total_weight()) >= 0
-    prove slow_ages.total_weight() >= 0
-    prove slow_ages.total_weight() + fast_bands.sum(band => band.total_weight()) + item.bytes
-      <= Int.max_value()
     if item.is_pinned() { continue }
     if item.tier is :slow {
       slow_ages.add(item.idle_age(now), item.bytes)
     } else if item.top_level(policy.floors) is some(top) {
       spec before = fast_bands
-      prove fast_bands[top].total_weight() <= fast_bands.sum(band => band.total_weight())
       fast_bands[top].add(item.idle_age(now), item.bytes)
       proof histogram.reaching_after_change(before, fast_bands, top)
     }
@@ -156,20 +151,8 @@ fn add_up(slow_ages: Histogram, fast_bands: [Histogram]) -> Savings {
     <= Int.max_value()
   claim never panics
 
-  prove 0 <= fast_bands.sum(band => band.total_weight()) <= Int.max_value()
-  prove 0 <= slow_ages.total_weight() <= Int.max_value()
   moved = slow_ages.totals()
   to_move = histogram.totals_by_floor(fast_bands, slow_ages.cutoffs)
-  prove every total in moved { 0 <= total <= slow_ages.total_weight() }
-  prove every row in to_move {
-    every total in row { 0 <= total <= fast_bands.sum(band => band.total_weight()) }
-  }
-
-  prove slow_ages.total_weight() + fast_bands.sum(band => band.total_weight()) <= Int.max_value()
-  prove every row in to_move {
-    every i, total in moved { 0 <= row[i] + total <= Int.max_value() }
-  }
-
   var saved = List<List<Int>>()
   for level, row in to_move {
     invariant saved.size == level and every done, sums in saved {

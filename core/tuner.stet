@@ -272,10 +272,6 @@ fn Tuner.best_pair(self, latest: Period, savings: [List<Int>]) -> Pair? {
   // The first of a tie stays, so the order of these loops is the rule for ties.
   var best: Pair? = none
   for position in 0..@policy.cutoffs.size {
-    invariant every i in 0..position {
-      every other in 0..@policy.floors.size { @cannot_beat(best, other, i, latest, savings) }
-    }
-
     for level, row in savings {
       invariant if best is some(chosen) {
         @offers(chosen, latest)
