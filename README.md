@@ -1,5 +1,5 @@
 # coldcutoff
-Tunes how long items must sit idle before moving to slower storage, saving as much space as a limit on costly recalls allows. The items can be memory pages, files or rows. You report what happens to them, and the package says which to move. It reads no clock and touches no storage.
+Tunes how long items must sit idle before moving to slower storage, and how large they must be, saving as much space as a limit on costly recalls allows. The items can be memory pages, files or rows. You report what happens to them, and the package says which to move. It reads no clock and touches no storage.
 
 ## Using it
 Add this folder to your program with `stet add DIR storage/coldcutoff`. Keep one `Tenant` for each of your tenants.
@@ -43,44 +43,94 @@ demo/main.stet runs two tenants for a month. Build it with `stet build demo/main
 | `record_access(id, at)` | Reports a use. The item stays in its tier. |
 | `record_move(id)`, `record_recall(id, at)` | Report that an item went to slow storage, or was fetched back. |
 | `pin(id, at)`, `unpin(id)` | Keep an item from being proposed, or release it. |
-| `close_period(at)` | Ends a period at that time, and begins the next. It chooses the next cutoff, and returns the recalls that each cutoff would have caused. Call it at a steady interval, such as daily. |
-| `plan(now)` | Returns the items to move, and each cutoff's savings, its recalls and whether it `is_tried`. |
+| `close_period(at)` | Ends a period at that time, and begins the next. It chooses the next cutoff and floor, and returns the recalls that each pair of them would have caused. Call it at a steady interval, such as daily. |
+| `plan(now)` | Returns the items to move, and each pair's savings, its recalls and whether it `is_tried`. |
 | `should_move(id, now)` | Checks one item again. Use it if items may be used or pinned while you carry out a plan. |
 | `set_recall_limit(limit)` | Changes the limit, and keeps the history. |
-| `cutoff()`, `policy()`, `recent_periods()`, `get(id)`, `item_count()`, `fast_bytes`, `slow_bytes`, `total_bytes()` | Read the state. |
+| `cutoff()`, `floor()`, `policy()`, `recent_periods()`, `get(id)`, `item_count()`, `fast_bytes`, `slow_bytes`, `total_bytes()` | Read the state. |
 
 A report that can't be right, such as the recall of a fast item, fails with a `Refusal`. To keep a tenant across a restart, save `bytes.encode(tenant)`, and read it with `bytes.try_decode<Tenant<Text>>(saved)`. What an earlier version saved reads back too, but that version can't read what this one saves.
 
 ## How the cutoff is chosen
-Each use goes into a histogram, by how long its item had been idle. It would have been a recall under every cutoff up to that age, supposing that items move as soon as they reach the cutoff. When a period closes, the package takes the shortest tried cutoff that would have kept the limit in that period and in enough recent ones. If the reported recalls broke the limit, it leaves out those shorter than the cutoff in force. If none is left, there's no cutoff, and nothing is proposed.
+Each use goes into a histogram, by how long its item had been idle. It would have been a recall under every cutoff up to that age, supposing that items move as soon as they reach the cutoff. When a period closes, a tenant with no size floors takes the shortest tried cutoff that would have kept the limit in that period and in enough recent ones. If the reported recalls broke the limit, it leaves out those shorter than the cutoff in force. If none is left, there's no cutoff, and nothing is proposed.
 
 A cutoff that no item has reached yet shows no recalls, so it has to be tried first. A period *tries* a cutoff if, at the close that began it, an unpinned item in either tier had already been idle that long. The cutoff counts as tried from that period's close, even in the warm-up, and stays tried for good. A tenant's first period tries nothing, and nor does one that doesn't end later than it began. To have savings start sooner, give `add` an old item's real last use.
 
 | Policy field | Default | Meaning |
 |-|-|-|
 | `cutoffs` | | The cutoffs to choose from, positive and rising. `Cutoffs.of(list)` checks a list from outside. |
+| `floors` | `[0]` | The size floors to choose from, in bytes, not negative and rising. `Floors.of(list)` checks a list from outside. |
 | `recall_limit` | | The most recalls that one period may have. |
 | `window` | 30 | How many periods count as recent. |
-| `percentile` | 100 | The percentage of them in which the cutoff has to have kept the limit. |
+| `percentile` | 100 | The percentage of them in which the chosen pair has to have kept the limit. |
 | `warm_up` | 7 | How many periods have to close before there's a cutoff. |
 
 A pattern that hasn't been seen yet can still break the limit. So make `window` and `warm_up` cover your longest cycle, such as a monthly report.
 
 Trying a cutoff can't foresee everything. One old item is enough to try it for thousands of new ones, and a bulk load meets the cutoff that's already in force. Either can move many items too soon, and their recalls go on after the cutoff has grown.
 
-Only `plan` and `close_period` look at every item. Ten million items with Int ids and 255 cutoffs took 700 MB, 0.2 µs for an access, 0.03 s for a close and 0.4 s for a plan.
+**Closes that are wrongly dated far ahead can mark pairs of a cutoff and a floor as tried for good,** since every item then looks old. Check the time that you give `close_period`.
+
+## Leaving small items alone
+A tiny item uses up as much of the recall limit as a huge one. Give the policy some size floors, and it can leave small items in fast storage so that large ones move sooner.
+
+```stet
+import storage/coldcutoff { Policy, Tenant }
+
+fn main() {
+  policy = Policy { cutoffs: [1h, 6h], floors: [0, 100], recall_limit: 0, warm_up: 1 }
+  var tenant = Tenant<Text>.new(policy)
+
+  start = Clock.now()
+  tenant.add("video.mp4", 1000, start - 2h)
+  tenant.add("old.log", 50, start - 10h)
+  tenant.add("icon.png", 10, start - 2h)
+  tenant.close_period(start)
+  tenant.record_access("icon.png", start + 30m)  // A recall under 1h, unless there's a floor.
+  period = tenant.close_period(start + 1h)
+  Console.print("recalls {period.recalls_by_pair()}")
+
+  plan = tenant.plan(start + 1h)
+  for other in plan.alternatives {
+    mark = if plan.cutoff == other.cutoff and plan.floor() == other.floor { ", chosen" } else { "" }
+    Console.print("{other.cutoff / 1h}h from {other.floor} bytes saves {other.saved_bytes}{mark}")
+  }
+
+  for name in plan.moves { Console.print("move {name}") }
+}
+```
+```
+recalls [1, 0, 0, 0]
+1h from 0 bytes saves 1050
+6h from 0 bytes saves 50
+1h from 100 bytes saves 1000, chosen
+6h from 100 bytes saves 0
+move video.mp4
+```
+A *pair* is one of your cutoffs with one of your floors. A floor *covers* an item that has at least that many bytes or is already slow, since raising the floor brings nothing back. Only covered items are proposed, or count in a pair's savings.
+- A use counts against a pair if it counts against the cutoff, and the floor covered the item just before that report.
+- A period tries a pair as it does a cutoff, going by the items that the floor covered when it began.
+- A pair is *allowed* once the warm-up is over, if it has been tried and would have kept the limit as above. After a period that broke the limit, its cutoff can't be shorter than the one in force, nor its floor lower.
+- A close chooses the allowed pair that saves the most at that time, even if that's nothing. A tie goes to the shorter cutoff, and then the lower floor. If no pair is allowed, there's no cutoff and no floor.
+
+A plan's `alternatives` and a period's `recalls_by_pair()` list the lowest floor first, and within a floor, the shortest cutoff. A period's `recalls_by_cutoff` is for the lowest floor. The floors are fixed for a tenant's life.
+
+**The limit still counts recalls whatever their sizes, so floors can greatly raise the bytes that are fetched back.** In one simulation of 8,000 files, floors took the share of slow bytes from 38% to 66%, and the bytes fetched back on a median day from 88 MB to about 1 GB.
+
+## Speed
+Only `plan` and `close_period` look at every item. Ten million items with Int ids and 255 cutoffs took 700 MB, 0.2 µs for an access, 0.03 s for a close and 0.3 s for a plan. With 16 floors a close took 0.2 s, and the rest were about the same.
 
 ## What's proved
 These are proved of the calls that you make on a `Tenant`.
-- A plan proposes exactly the fast, unpinned items that have been idle for the cutoff, once each. So it never has a pinned item or a recently used one, whatever order the accesses were reported in.
+- A plan proposes exactly the fast, unpinned items that have been idle for the cutoff and are no smaller than the floor, once each. So it never has a pinned item, a small one or a recently used one, whatever order the accesses were reported in.
 - A pin lasts until its item is unpinned or removed, and no call turns back an item's last use.
-- A period that breaks the recall limit never shortens the cutoff, or sets one if there was none. If the cutoff in force would have broken the limit, it's given up for a longer one or for none.
+- A period that breaks the recall limit never shortens the cutoff or lowers the floor, or sets them if there were none. If the pair in force would have broken the limit, it's given up for a longer cutoff, a higher floor or none.
 - Fast and slow bytes are each exact, and add up to the tenant's total.
-- Each use counts once against every cutoff that its item had reached, and against no other. Closing a period returns exactly those counts and the reported recalls, and adds just that period to `recent_periods()`.
-- A period tries exactly the cutoffs that the rule above says, whatever is reported during it. A new tenant has tried none, and a tried cutoff stays tried.
-- The cutoff in force has always been tried. If none of a new tenant's items dates from before some time, a cutoff isn't chosen until more than that cutoff has passed since.
-- Closing a period sets the shortest tried cutoff that the rule above allows, and nothing else changes the cutoff. It's always one of the policy's, and there's none during the warm-up.
-- A plan shows each cutoff's exact savings, whether it has been tried, and its recalls in the latest period and the worst recent one.
+- Each use counts once against every pair whose floor covered its item and whose cutoff the item had reached, and against no other. Closing a period returns exactly those counts and the reported recalls, and adds just that period to `recent_periods()`.
+- A period tries exactly the pairs that the rules above say, whatever is reported during it. A new tenant has tried none, and a tried pair stays tried.
+- The pair in force has always been tried. If none of a new tenant's items dates from before some time, a cutoff isn't chosen until more than that cutoff has passed since.
+- Closing a period sets the allowed pair that saves the most, with ties settled as above, or none if none is allowed. Nothing else changes the pair. It's always one of the policy's, and there's none during the warm-up.
+- A plan lists the pairs in order, and shows each one's exact savings and bytes to move, whether it has been tried, and its recalls in the latest period and the worst recent one.
 - A valid report is accepted, and changes no other item. A refused one gives the right reason, and changes nothing. Only `set_recall_limit` changes the policy.
 - A saved tenant reads back the same.
 - Adding, resizing, removing, pinning, unpinning, reporting a move and planning never panic, if their sizes aren't negative. Reporting an access or a recall and closing a period can only panic where they add to a count.
@@ -91,8 +141,8 @@ These are proved of the calls that you make on a `Tenant`.
 - They suppose that memory doesn't run out.
 
 ### Only tested
-The defaults, the ranges of a policy's fields, that a count can reach 2^63 - 1, the text of each refusal, the example's results, the demo, and that a tenant saved by an earlier version still reads back, with the right cutoffs counted as tried. The tests also compare the whole package with a model that runs a separate storage under every cutoff, with windows of up to 120 periods.
+The defaults, the ranges of a policy's fields, that a count can reach 2^63 - 1, the text of each refusal, the examples' results, the demo, that a program with no floors gets the answers that it did, and that a tenant saved by an earlier version still reads back, with the right cutoffs counted as tried. The tests also compare the whole package with a model that runs a separate storage under every cutoff, with up to four floors and windows of up to 120 periods.
 
 ### Checked at run time
 - A negative size or an invalid policy panics. So does a count of uses, recalls or periods that passes 2^63 - 1.
-- `bytes.try_decode` returns none for a tenant whose bytes don't add up, whose cutoff isn't one of its policy's, hasn't been tried or comes before the warm-up is over, or whose history has a negative count or more recalls for a longer cutoff. There's no checksum, so other damage can get through, such as a changed last use that gets a busy item proposed. Add one if your storage may damage data.
+- `bytes.try_decode` returns none for a tenant whose bytes don't add up, whose pair isn't one of its policy's, hasn't been tried or comes before the warm-up is over, or whose history has a negative count or more recalls for a longer cutoff or a higher floor. There's no checksum, so other damage can get through, such as a changed last use that gets a busy item proposed. Add one if your storage may damage data.

@@ -169,6 +169,13 @@ test "a use that's dated far ahead hides its item's uses until then" {
   expect tenant.close_period(start + 1006h).recalls_by_cutoff == [1, 1, 0]
 }
 
+test "closes that are dated far ahead mark pairs as tried for good" {
+  var tenant = Tenant<Text>.new(Policy { ..policy, floors: [0, 100] })
+  tenant.add("video", 100, start)
+  for hours in [1000, 1001, 1, 2] { tenant.close_period(start + hours * 1h) }
+  expect tenant.plan(start + 2h).alternatives.count(other => other.is_tried) == 6
+}
+
 test "one old item tries a cutoff for many new ones, even if they're loaded after it's in force" {
   var tenant = tenant_with_archive(Policy { ..policy, warm_up: 1 })
   is_loaded_first = each(true, false)
