@@ -115,6 +115,8 @@ A *pair* is one of your cutoffs with one of your floors. A floor *covers* an ite
 
 A plan's `alternatives` and a period's `recalls_by_pair()` list the lowest floor first, and within a floor, the shortest cutoff. A period's `recalls_by_cutoff` is for the lowest floor. The floors are fixed for a tenant's life.
 
+Floors added a field to `Policy`, `Period`, `Plan` and `Alternative`. An earlier program can still build and compare those without it, but a pattern that listed all their fields has to end with `..`.
+
 **The limit still counts recalls whatever their sizes, so floors can greatly raise the bytes that are fetched back.** In one simulation of 8,000 files, floors took the share of slow bytes from 38% to 66%, and the bytes fetched back on a median day from 88 MB to about 1 GB.
 
 ## Speed
