@@ -1,7 +1,7 @@
 # Notes
 
 ## Open questions about the spec
-None.
+- Should a request to free space ever take an item that was used more recently than the cutoff, or is smaller than the floor? Its ticket says that it takes "the unpinned items in fast storage", but doesn't name rules 2 and 11, so they're kept. Such items are left out, and a request can fall short while they're still in fast storage.
 
 ## Rules that must always hold
 1. An item that I've pinned is never proposed.
@@ -15,6 +15,9 @@ None.
 9. A tenant that I've saved, in this version or an earlier one, reads back with nothing lost.
 10. The pair in force has always been tried.
 11. An item that's smaller than the floor in force is never proposed.
+12. When I ask to free space, the bytes to be freed are exactly the sum of the proposed items' sizes, each item once, and the shortfall is exact.
+13. Those items come longest idle first, and without the last of them, the amount wouldn't be reached.
+14. Asking to free space changes nothing in my tenant.
 
 ## Other rules
 - The limit counts one tenant's recalls in one period, whatever their sizes.
@@ -36,3 +39,6 @@ None.
 - A tenant that was saved before closes had a time keeps its cutoff. That one and the shorter ones count as tried, and if it has none, none do. Its open period has no known beginning, and tries nothing.
 - A tenant that was saved before there were floors has just the floor 0.
 - A close is accepted with any time, and the next period begins then, even if that's earlier than the last close.
+- A request to free space takes the larger first of two items with the same last use, and leaves out items of 0 bytes.
+- While there's no pair in force, a request to free space proposes nothing, and its whole amount is short.
+- The amount to free can be from 0 to 2^63 - 1. A negative one panics, as a negative size does.
