@@ -9,6 +9,7 @@ pub module
 import bytes { Bytes }
 import ./core/count
 import ./core/floors
+import ./core/freeing
 import ./core/histogram { Histogram }
 import ./core/item as items
 import ./core/plan as planning
@@ -19,6 +20,7 @@ pub type ByteCount = items.ByteCount
 pub type Count = tuning.Count
 pub type Cutoffs = histogram.Cutoffs
 pub type Floors = floors.Floors
+pub type FreeingPlan<Id: Owned> = freeing.FreeingPlan<Id>
 pub type Item = items.Item
 pub type Period = tuning.Period
 pub type Plan<Id: Owned> = planning.Plan<Id>
@@ -471,6 +473,17 @@ pub fn Tenant.plan(self, now: Moment) -> Plan<Id> {
       []
     },
     alternatives: planning.alternatives(@items, @tuner, now),
+  }
+}
+
+// Returns the items to move to free this many bytes, longest idle first, and stops as soon as they
+// add up to that. It only takes items that `plan` would propose, so it can fall short. It looks at
+// every item.
+pub fn Tenant.plan_to_free(self, amount: ByteCount, now: Moment) -> FreeingPlan<Id> {
+  if @cutoff() is some(cutoff) and @floor() is some(floor) {
+    freeing.plan(@items, cutoff, floor, amount, now)
+  } else {
+    FreeingPlan { moves: [], freed_bytes: 0, shortfall: amount }
   }
 }
 

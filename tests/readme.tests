@@ -57,7 +57,7 @@ test "by default, a single busy period holds the cutoff for 30 periods" {
   expect tenant.cutoff() == 1h
 }
 
-type Setting = recall_limit | window | percentile | warm_up | new_limit | size | new_size
+type Setting = recall_limit | window | percentile | warm_up | new_limit | size | new_size | amount
 
 // Passes one number to the package, and lets a panic come back as a failure.
 fn pass(setting: Setting, value: Int) {
@@ -72,6 +72,7 @@ fn pass(setting: Setting, value: Int) {
       :new_limit => tenant.set_recall_limit(value)
       :size => tenant.add("b", value, start)
       :new_size => tenant.resize("a", value)
+      :amount => _ = tenant.plan_to_free(value, start)
     }
   })
 }
@@ -87,6 +88,7 @@ test "a number can reach the end of its range, and panics beyond it" {
     (Setting.new_limit, 0, -1),
     (Setting.size, 0, -1),
     (Setting.new_size, 0, -1),
+    (Setting.amount, 0, -1),
   )
 
   expect pass(setting, valid) succeeds
