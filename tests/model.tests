@@ -124,6 +124,21 @@ fn Model.alternative(self, pair: Pair) -> Alternative {
   }
 }
 
+// Picks the entries that free this amount, one at a time.
+fn Model.entries_to_free(self, amount: Int) -> List<Entry> {
+  pair = @pair else return []
+  var left = @entries.filter(
+    entry => not entry.is_slow and entry.bytes > 0 and entry.is_saved_by(pair, @now)
+  )
+  var taken = List<Entry>()
+  while taken.sum(entry => entry.bytes) < amount {
+    next = left.find_max_by(entry => (@now - entry.last_used, entry.bytes)) else break
+    taken.push(left.remove(next))
+  }
+
+  taken
+}
+
 fn hour(n: Int) -> Moment { Moment.epoch() + n * 1h }
 
 fn random_floors(edit rng: random.Rng) -> List<Int> {
@@ -203,6 +218,20 @@ fn expect_agreement(tenant: Tenant<Int>, model: Model) {
   expect plan.alternatives == model.pairs().map(pair => model.alternative(pair))
 }
 
+fn expect_same_freeing(tenant: Tenant<Int>, model: Model, amount: Int) {
+  plan = tenant.plan_to_free(amount, hour(model.now))
+  taken = model.entries_to_free(amount)
+  expect plan.freed_bytes == taken.sum(entry => entry.bytes)
+  expect plan.shortfall == if plan.freed_bytes < amount { amount - plan.freed_bytes } else { 0 }
+
+  // Items with the same last use and size may come in either order.
+  expect plan.moves.size == taken.size and Set.of(plan.moves).size == taken.size
+  for i, id in plan.moves {
+    expect tenant.get(id)?.last_used == hour(taken[i].last_used)
+    expect tenant.get(id)?.bytes == taken[i].bytes and tenant.should_move(id, hour(model.now))
+  }
+}
+
 test "a tenant agrees with a storage that's run under every cutoff" (seed: u32) {
   var rng = random.new(seed)
   policy = Policy {
@@ -233,6 +262,9 @@ test "a tenant agrees with a storage that's run under every cutoff" (seed: u32) 
 
     model.move_under_each_cutoff()
     expect_agreement(tenant, model)
+    for amount in [sizes[rng.below(sizes.size)], rng.below(2000), Int.max_value()] {
+      expect_same_freeing(tenant, model, amount)
+    }
   }
 }
 
