@@ -1,5 +1,5 @@
-// Runs ten million items under 255 cutoffs and 16 floors. It checks the plan against the tenant's
-// own bytes, and prints how long each call took.
+// Runs ten million items under 255 cutoffs and 16 floors, and then frees space among as many. It
+// checks the plans against the tenant's own bytes, and prints how long each call took.
 
 import coldcutoff { Policy, Tenant }
 import random
@@ -7,6 +7,11 @@ import random
 const item_count = 10_000_000
 
 fn main() {
+  tune_and_plan()
+  free_space()
+}
+
+fn tune_and_plan() {
   var tenant = Tenant<Int>.new(Policy {
     cutoffs: List.filled_by(255, i => (i + 1) * 1h),
     floors: List.filled_by(16, i => (1 << i) - 1),
@@ -40,6 +45,38 @@ fn main() {
   for id in plan.moves { tenant.record_move(id) }
   if tenant.slow_bytes - slow_before != chosen.bytes_to_move {
     panic("the plan moves the bytes that it shows")
+  }
+}
+
+// Every item is cold here, so all of them have to be put in order. Many have the same last use.
+fn free_space() {
+  var tenant = Tenant<Int>.new(Policy { cutoffs: [1h], recall_limit: 0, warm_up: 1 })
+  var rng = random.new(2)
+  start = Moment.epoch()
+  for id in 0..item_count {
+    tenant.add(id, 1 + rng.below(1 << 30), start - rng.below(300 * 60) * 1m)
+  }
+
+  now = start + 1h
+  tenant.close_period(start)
+  tenant.close_period(now)
+  for amount in [1, tenant.fast_bytes / 10, Int.max_value()] {
+    var began = Clock.monotonic()
+    plan = tenant.plan_to_free(amount, now)
+    print_time("a plan to free {amount} bytes", edit began)
+
+    items = plan.moves.map(id => tenant.get(id) else panic("a proposed item exists"))
+    if not items.map(item => (item.last_used, -item.bytes)).is_sorted() {
+      panic("the items come longest idle first, and then largest")
+    }
+
+    if plan.freed_bytes != items.sum(item => item.bytes) {
+      panic("it frees the bytes that it shows")
+    }
+
+    if plan.shortfall != max(amount - tenant.fast_bytes, 0) {
+      panic("it's only short of the bytes that aren't there")
+    }
   }
 }
 
