@@ -480,6 +480,40 @@ pub fn Tenant.plan(self, now: Moment) -> Plan<Id> {
 // add up to that. It only takes items that `plan` would propose, so it can fall short. It looks at
 // every item.
 pub fn Tenant.plan_to_free(self, amount: ByteCount, now: Moment) -> FreeingPlan<Id> {
+  claim never panics
+
+  // However much is asked for, it never takes an item that a plan would leave alone, one that's in
+  // use at this moment or one that frees nothing. Nor does it promise bytes that aren't there.
+  claim every id in result.moves { @should_move(id, now) }
+  claim every id in result.moves {
+    @get(id) is some(item) and item.last_used < now and item.bytes > 0
+  }
+
+  claim result.freed_bytes <= @fast_bytes
+
+  // The bytes are exactly those of the proposed items, each once, and the shortfall is exact.
+  claim result.moves.all_distinct(id => id)
+  claim result.freed_bytes == freeing.size_of(result.moves, @items)
+  claim result.shortfall
+    == if result.freed_bytes < amount { amount - result.freed_bytes } else { 0 }
+
+  // They come in order, and without the last of them, the amount wouldn't be reached.
+  claim every i, id in result.moves {
+    every earlier in 0..i { freeing.may_precede(result.moves[earlier], id, @items, now) }
+  }
+
+  claim if result.moves.last() is some(id) {
+    @get(id) is some(item) and result.freed_bytes - item.bytes < amount
+  }
+
+  // An item that could help is only left out if the amount is reached before its turn.
+  claim every id: Id {
+    if @should_move(id, now) and @get(id)?.bytes != 0 and not result.moves.has(id) {
+      result.shortfall == 0
+        and every taken in result.moves { freeing.may_precede(taken, id, @items, now) }
+    }
+  }
+
   if @cutoff() is some(cutoff) and @floor() is some(floor) {
     freeing.plan(@items, cutoff, floor, amount, now)
   } else {

@@ -1,7 +1,7 @@
 // Laws about many calls in a row. This file is only here for its proofs, and users can't import it.
 
 import bytes
-import ./coldcutoff { ByteCount, Count, Policy, Tenant }
+import ./coldcutoff { ByteCount, Count, FreeingPlan, Policy, Tenant }
 
 pub type Report =
   | add(Text, ByteCount, Moment)
@@ -141,6 +141,28 @@ pub fn cutoff_of_young_tenant(
   }
 
   tenant.cutoff()
+}
+
+pub fn free_space(edit tenant: Tenant<Text>, amount: ByteCount, now: Moment) -> FreeingPlan<Text> {
+  // A plan to free space can be carried out with no move refused, and frees just what it promised.
+  claim succeeds
+    and result == (old tenant).plan_to_free(amount, now)
+    and tenant.fast_bytes == (old tenant).fast_bytes - result.freed_bytes
+
+  plan = tenant.plan_to_free(amount, now)
+  for done, id in plan.moves {
+    invariant every i in done..plan.moves.size {
+      tenant.get(plan.moves[i]) == (old tenant).get(plan.moves[i])
+    }
+
+    invariant tenant.fast_bytes
+      == (old tenant).fast_bytes
+        - plan.moves[..done].sum(moved => (old tenant).get(moved)?.bytes else 0)
+
+    tenant.record_move(id)
+  }
+
+  plan
 }
 
 pub fn restart(tenant: Tenant<Text>) -> Tenant<Text>? {
