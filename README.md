@@ -45,6 +45,7 @@ demo/main.stet runs two tenants for a month. Build it with `stet build demo/main
 | `pin(id, at)`, `unpin(id)` | Keep an item from being proposed, or release it. |
 | `close_period(at)` | Ends a period at that time, and begins the next. It chooses the next cutoff and floor, and returns the recalls that each pair of them would have caused. Call it at a steady interval, such as daily. |
 | `plan(now)` | Returns the items to move, and each pair's savings, its recalls and whether it `is_tried`. |
+| `plan_to_free(amount, now)` | Returns just enough items to free that many bytes, longest idle first. |
 | `should_move(id, now)` | Checks one item again. Use it if items may be used or pinned while you carry out a plan. |
 | `set_recall_limit(limit)` | Changes the limit, and keeps the history. |
 | `cutoff()`, `floor()`, `policy()`, `recent_periods()`, `get(id)`, `item_count()`, `fast_bytes`, `slow_bytes`, `total_bytes()` | Read the state. |
@@ -119,12 +120,47 @@ Floors added a field to `Policy`, `Period`, `Plan` and `Alternative`. An earlier
 
 **The limit still counts recalls whatever their sizes, so floors can greatly raise the bytes that are fetched back.** In one simulation of 8,000 files, floors took the share of slow bytes from 38% to 66%, and the bytes fetched back on a median day from 88 MB to about 1 GB.
 
+## Freeing just the space that you need
+When fast storage is nearly full, ask `plan_to_free` for an amount of bytes, from 0 to 2^63 - 1.
+
+```stet
+import storage/coldcutoff { Policy, Tenant }
+
+fn main() {
+  var tenant = Tenant<Text>.new(Policy { cutoffs: [1h, 6h], recall_limit: 0, warm_up: 1 })
+
+  start = Clock.now()
+  tenant.add("video.mp4", 500, start - 8h)
+  tenant.add("old.log", 300, start - 10h)
+  tenant.close_period(start)
+  tenant.close_period(start + 1h)
+  tenant.add("draft.txt", 900, start + 1h)  // This hasn't reached the cutoff.
+
+  for amount in [100, 1000] {
+    plan = tenant.plan_to_free(amount, start + 1h)
+    Console.print("{plan.moves.join(", ")}: frees {plan.freed_bytes}, {plan.shortfall} short")
+  }
+}
+```
+```
+old.log: frees 300, 0 short
+old.log, video.mp4: frees 800, 200 short
+```
+It returns a `FreeingPlan`, and changes nothing, so report each move as you make it.
+- `moves` lists the items longest idle first. Of two with the same last use, the larger comes first. It stops as soon as their sizes add up to the amount or more, and doesn't look for a closer fit. Items of 0 bytes are left out.
+- `freed_bytes` is the sum of their sizes.
+- `shortfall` is how far that is below the amount, or 0 if it isn't. Falling short is no failure, and you still get the items.
+
+**It only takes items that `plan` would propose, so check `shortfall`.** However much you ask for, it leaves an item that's pinned, was used more recently than the cutoff or is smaller than the floor. While there's no pair in force, the whole amount is short.
+
 ## Speed
-Only `plan` and `close_period` look at every item. Ten million items with Int ids and 255 cutoffs took 700 MB, 0.2 µs for an access, 0.03 s for a close and 0.3 s for a plan. With 16 floors a close took 0.2 s, and the rest were about the same.
+Only `plan`, `plan_to_free` and `close_period` look at every item. Ten million items with Int ids and 255 cutoffs took 700 MB, 0.2 µs for an access, 0.03 s for a close and 0.3 s for a plan. With 16 floors a close took 0.2 s, and the rest were about the same. With all ten million cold, `plan_to_free` took under a second for any amount, or up to 1.5 s with paths as ids.
 
 ## What's proved
 These are proved of the calls that you make on a `Tenant`.
 - A plan proposes exactly the fast, unpinned items that have been idle for the cutoff and are no smaller than the floor, once each. So it never has a pinned item, a small one or a recently used one, whatever order the accesses were reported in.
+- A plan to free space has only items that a plan would propose, once each, and none of 0 bytes. They come longest idle first, and then largest, and without the last of them the amount wouldn't be reached. Any other such item is only left out if the amount is reached before its turn.
+- Its freed bytes and its shortfall are exact. If you report its moves straight away, none is refused, and the fast bytes fall by just what it promised.
 - A pin lasts until its item is unpinned or removed, and no call turns back an item's last use.
 - A period that breaks the recall limit never shortens the cutoff or lowers the floor, or sets them if there were none. If the pair in force would have broken the limit, it's given up for a longer cutoff, a higher floor or none.
 - Fast and slow bytes are each exact, and add up to the tenant's total.
@@ -135,7 +171,7 @@ These are proved of the calls that you make on a `Tenant`.
 - A plan lists the pairs in order, and shows each one's exact savings and bytes to move, whether it has been tried, and its recalls in the latest period and the worst recent one.
 - A valid report is accepted, and changes no other item. A refused one gives the right reason, and changes nothing. Only `set_recall_limit` changes the policy.
 - A saved tenant reads back the same.
-- Adding, resizing, removing, pinning, unpinning, reporting a move and planning never panic, if their sizes aren't negative. Reporting an access or a recall and closing a period can only panic where they add to a count.
+- Adding, resizing, removing, pinning, unpinning, reporting a move and making either kind of plan never panic, if their sizes and amounts aren't negative. Reporting an access or a recall and closing a period can only panic where they add to a count.
 
 ### Where the proofs stop
 - They're about what you report. An access that arrives after a later one of the same item counts against no cutoff, which can get too short a cutoff chosen. So report each item's uses in order. Check their times too: a use that's dated far ahead hides that item's uses until then.
@@ -146,5 +182,5 @@ These are proved of the calls that you make on a `Tenant`.
 The defaults, the ranges of a policy's fields, that a count can reach 2^63 - 1, the text of each refusal, the examples' results, the demo, that a program with no floors gets the answers that it did, and that a tenant saved by an earlier version still reads back, with the right cutoffs counted as tried. The tests also compare the whole package with a model that runs a separate storage under every cutoff, with up to four floors and windows of up to 120 periods.
 
 ### Checked at run time
-- A negative size or an invalid policy panics. So does a count of uses, recalls or periods that passes 2^63 - 1.
+- A negative size or amount, or an invalid policy, panics. So does a count of uses, recalls or periods that passes 2^63 - 1.
 - `bytes.try_decode` returns none for a tenant whose bytes don't add up, whose pair isn't one of its policy's, hasn't been tried or comes before the warm-up is over, or whose history has a negative count or more recalls for a longer cutoff or a higher floor. There's no checksum, so other damage can get through, such as a changed last use that gets a busy item proposed. Add one if your storage may damage data.

@@ -1,6 +1,6 @@
 // Checks the example, the defaults and the ranges that README.md gives, as a user would meet them.
 
-import coldcutoff { Policy, Tenant }
+import coldcutoff { FreeingPlan, Policy, Tenant }
 import sim
 import tasks
 
@@ -27,6 +27,20 @@ test "the example moves the backup, and keeps the notes" {
   expect plan.alternatives.map(other => other.saved_bytes) == [9040, 9000, 0]
   tenant.record_move("backup.tar")
   expect (tenant.fast_bytes, tenant.slow_bytes) == (40, 9000)
+}
+
+test "the example of freeing space takes the log first, and leaves the draft" {
+  var tenant = Tenant<Text>.new(Policy { cutoffs: [1h, 6h], recall_limit: 0, warm_up: 1 })
+  tenant.add("video.mp4", 500, start - 8h)
+  tenant.add("old.log", 300, start - 10h)
+  tenant.close_period(start)
+  tenant.close_period(start + 1h)
+  tenant.add("draft.txt", 900, start + 1h)
+
+  expect tenant.plan_to_free(100, start + 1h)
+    == FreeingPlan { moves: ["old.log"], freed_bytes: 300, shortfall: 0 }
+  expect tenant.plan_to_free(1000, start + 1h)
+    == FreeingPlan { moves: ["old.log", "video.mp4"], freed_bytes: 800, shortfall: 200 }
 }
 
 test "the defaults are a window of 30, a percentile of 100 and a warm-up of 7" {
