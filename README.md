@@ -158,28 +158,47 @@ Only `plan`, `plan_to_free` and `close_period` look at every item. Ten million i
 
 ## What's proved
 These are proved of the calls that you make on a `Tenant`.
-- A plan proposes exactly the fast, unpinned items that have been idle for the cutoff and are no smaller than the floor, once each. So it never has a pinned item, a small one or a recently used one, whatever order the accesses were reported in.
-- A plan to free space has only items that a plan would propose, once each, and none of 0 bytes. They come longest idle first, and then largest, and without the last of them the amount wouldn't be reached. Any other such item is only left out if the amount is reached before its turn.
-- Its freed bytes and its shortfall are exact. If you report its moves straight away, none is refused, and the fast bytes fall by just what it promised.
-- A pin lasts until its item is unpinned or removed, and no call turns back an item's last use.
-- A period that breaks the recall limit never shortens the cutoff or lowers the floor, or sets them if there were none. If the pair in force would have broken the limit, it's given up for a longer cutoff, a higher floor or none.
-- Fast and slow bytes are each exact, and add up to the tenant's total.
-- Each use counts once against every pair whose floor covered its item and whose cutoff the item had reached, and against no other. Closing a period returns exactly those counts and the reported recalls, and adds just that period to `recent_periods()`.
-- A period tries exactly the pairs that the rules above say, whatever is reported during it. A new tenant has tried none, and a tried pair stays tried.
-- The pair in force has always been tried. If none of a new tenant's items dates from before some time, a cutoff isn't chosen until more than that cutoff has passed since.
-- Closing a period sets the allowed pair that saves the most, with ties settled as above, or none if none is allowed. Nothing else changes the pair. It's always one of the policy's, and there's none during the warm-up.
+
+**What's proposed**
+- A plan proposes exactly the fast, unpinned items that have been idle for the cutoff and are no smaller than the floor, once each. So it never has a pinned item, a small one or a recently used one, whatever order the accesses were reported in. With no pair in force, it proposes nothing.
 - A plan lists the pairs in order, and shows each one's exact savings and bytes to move, whether it has been tried, and its recalls in the latest period and the worst recent one.
+- `plan_to_free` takes only items that `plan` would propose, once each, and none of 0 bytes. It takes the longest idle first, and the larger of two with the same last use. It skips none, and stops as soon as it reaches the amount.
+- The `freed_bytes` and `shortfall` that it returns are exact. If you report its moves straight away, none is refused, and the fast bytes fall by just `freed_bytes`.
+
+**How the cutoff and the floor are chosen**
+- A use counts once against each pair whose floor covered the item and whose cutoff the item had reached, and against no other. If the item is pinned, it has to have reached the cutoff by the time of its pin.
+- Closing a period returns exactly those counts and the reported recalls, and adds just that period to `recent_periods()`.
+- A period tries exactly the pairs that the rules above say, whatever is reported during it. A new tenant has tried none, and a tried pair stays tried.
+- Closing a period sets the allowed pair that saves the most, with ties settled as above, or none if none is allowed. Nothing else changes the pair.
+- The pair in force is one of the policy's and has been tried, and there's none during the warm-up. So a new tenant whose items are all new can't choose a cutoff until more than that long has passed.
+- If a period's reported recalls break the limit, its close never shortens the cutoff or lowers the floor, or sets them if there were none. A later close may.
+- If the pair in force would have broken the limit in a period, that period's close gives it up for a longer cutoff, a higher floor or none.
+
+**What a tenant keeps**
+- Fast and slow bytes are each exact, and add up to the tenant's total.
+- A pin lasts until its item is unpinned or removed, and no call turns back an item's last use.
 - A valid report is accepted, and changes no other item. A refused one gives the right reason, and changes nothing. Only `set_recall_limit` changes the policy.
-- A saved tenant reads back the same.
-- Adding, resizing, removing, pinning, unpinning, reporting a move and making either kind of plan never panic, if their sizes and amounts aren't negative. Reporting an access or a recall and closing a period can only panic where they add to a count.
+- A tenant that this version saves reads back the same.
+
+**Panics**
+- Adding, resizing, removing, pinning, unpinning, reporting a move and making either kind of plan never panic, if their sizes and amounts aren't negative.
+- Reporting an access or a recall, or closing a period, can only panic when it adds to a count of uses, recalls or periods.
 
 ### Where the proofs stop
-- They're about what you report. An access that arrives after a later one of the same item counts against no cutoff, which can get too short a cutoff chosen. So report each item's uses in order. Check their times too: a use that's dated far ahead hides that item's uses until then.
-- Each is checked with Int ids, Text ids or both. The code is the same for every type.
+- They go by the times that you give, so check those. A use that's dated far ahead hides that item's uses until then. Closes that are dated far ahead can get a cutoff chosen that no item has really reached.
+- An access that arrives after a later one of the same item counts against no cutoff, which can get too short a cutoff chosen. So report each item's uses in order.
+- A pair is chosen from past periods. Nothing proves that the next period will keep the limit.
+- A tenant that was saved before `close_period` took a time keeps its cutoff. That one and the shorter ones count as tried, even if no item ever reached them.
+- Each rule is proved with Int ids, Text ids or both. The code is the same for every type.
 - They suppose that memory doesn't run out.
 
 ### Only tested
-The defaults, the ranges of a policy's fields, that a count can reach 2^63 - 1, the text of each refusal, the examples' results, the demo, that a program with no floors gets the answers that it did, and that a tenant saved by an earlier version still reads back, with the right cutoffs counted as tried. The tests also compare the whole package with a model that runs a separate storage under every cutoff, with up to four floors and windows of up to 120 periods.
+- A tenant that an earlier version saved still reads back, with the right cutoffs counted as tried.
+- A program with no floors gets the answers that it did before there were floors.
+- A count can reach 2^63 - 1 before it panics.
+- The defaults, the ranges of a policy's fields, the text of each refusal, the examples' results and the demo.
+
+The tests also compare the whole package with a model that runs a separate storage under every cutoff, with up to four floors and windows of up to 120 periods.
 
 ### Checked at run time
 - A negative size or amount, or an invalid policy, panics. So does a count of uses, recalls or periods that passes 2^63 - 1.
