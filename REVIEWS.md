@@ -25,3 +25,25 @@ Accepted in earlier tickets, and still so:
 5. **One old item tries a cutoff for all, even if it has 0 bytes.** It got the cutoff 1 chosen, and 1,000 new items were then proposed an hour after they were added.
 6. **Saved data has no checksum.** Of 1,632 single-bit flips, 277 read back, and one had a request to free space take an item that had just been used.
 7. **The limit ignores sizes.** With floors of 0 and 100 and a limit of 1, two uses of 1-byte items ruled out the pair (1, 0). The pair (1, 100) moved 1 GB, and fetching that back kept the limit.
+
+## 2027-01-08, second review, at 85b909e
+**No bug found.** I looked where the review above didn't, and its seven gaps still stand.
+
+### What I tried
+All of it was through separate programs that got the package by `stet add`, and aren't committed.
+- Releasing an importer, proving its copy of the package, calling it from Python with totals of 2^63 - 1, and sharing a tenant among 1,000 tasks.
+- Upgrading importers from five earlier commits, each with its own saved/ and a map of tenants on disk. All read back the same, but see gap 12.
+- Ten forged saves, such as sizes whose sum wraps around, which were all refused. Of five million saves with up to three bytes changed, added or dropped, 254,824 read back. Each of those could plan, close and be saved again with no panic.
+- Ten more id types, including variants, UUIDs and arrays. Policies that were edited into invalid ones at run time, and negative sizes, limits and amounts, all panic as README.md says.
+- Up to 1,000 days of carrying out every plan and reporting the recalls, under steady, weekly and monthly loads.
+- Speed with four million page addresses as ids, 12 million removals, two million 225-byte paths and 100,000 tenants. No call was slow.
+
+### More gaps for the owner to decide
+None breaks a written rule. Each plan is carried out, and unless it says otherwise, times and the policy are as above.
+
+8. **The default window is a day too short for a monthly report.** Close daily, with cutoffs of 1, 7, 14 and 45 days, a limit of 10 and the other defaults. There's one old item, and 1,000 that are read on the first of each month. After every 31-day month, all 1,000 had just moved and were recalled, which was 14 times in two years. A warm-up of 32 left 13 of those, and a window of 31 as well left none. README.md says to cover a monthly report, but not that 30 doesn't.
+9. **A repeated close counts as a quiet period.** It uses up the warm-up and the window, so it can shorten the cutoff with no time passing. With daily closes, cutoffs of 1 and 14 days, a limit of 10, and a window and warm-up of 8, a weekly read of 1,000 items never broke the limit. With each close sent twice, it broke it in all 20 weeks. And at a percentile of 50, a broken limit raised the cutoff from 1 to 6, and the same close again put it back to 1. A ticket has such a period close as usual, but README.md doesn't warn against retrying a close.
+10. **A file that's emptied and rewritten hides its uses from a floor.** With the floor 100, one old item, and 100 files of 1,000 bytes that are rewritten every 3 hours, 720 hourly periods broke the limit once if the access was reported first. If the resize to 0 came first, they broke it 22 times, since the cutoff kept going back to 1. The rule is the ticket's, but nothing tells a caller to report the access before a resize that shrinks.
+11. **Plans go on while the open period is already over the limit.** With the cutoff 1 in force, 1,000 items moved at 2 and were all recalled at 3. With no close since 1, a plan at 4 proposed all 1,000 again. That matters to someone who plans hourly and closes daily.
+12. **A program that ran `stet accept` on the first version (c4c7890) doesn't build after upgrading.** Check stops with `old-bytes`, and says that some saved `Tuner` values may not be readable. After the `stet accept … Tuner:same` that it prints, the data read back whole. README.md doesn't mention that step. The four later versions didn't need it.
+13. **`Tenant<Str>` doesn't compile,** though a Str keys a Map and README.md allows any such type. Text works.
