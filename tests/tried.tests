@@ -90,12 +90,12 @@ test "an old item that's added during a period only counts from the next" {
   expect close(edit tenant, 40) == 6h
 }
 
-test "a period that doesn't end later than it began closes as usual, but tries nothing" {
+test "a period that ends earlier than it began closes as usual, but tries nothing" {
   var tenant = new_tenant([6h])
   tenant.add("a", 100, hour(0))
   for at in [10, 10, 5, 7] { expect close(edit tenant, at) is none }
-  expect tenant.recent_periods().size == 4
   expect close(edit tenant, 8) == 6h
+  expect tenant.recent_periods().size == 4
 }
 
 test "a cutoff that fails gives way to none, until a longer one has been tried" {
@@ -176,4 +176,13 @@ test "an earlier version's tenant with no cutoff has tried none" {
   tenant.set_recall_limit(1)
   expect close(edit tenant, 30) is none
   expect close(edit tenant, 31) == 1h
+}
+
+test "an earlier version's next close is never a repeat, but it can be repeated" {
+  var tenant = read_saved<Tenant<Text>>(saved_with_cutoff)
+  at = each(0, 4, 30)
+  for _ in 0..2 {
+    expect tenant.close_period(hour(at)).recalls_by_cutoff == [0, 0, 0]
+    expect tenant.recent_periods().size == 2
+  }
 }
