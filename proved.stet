@@ -111,6 +111,21 @@ pub fn run_period(edit tenant: Tenant<Text>, start: Moment, reports: [Report], e
   tenant.close_period(end)
 }
 
+pub fn retry_close(edit tenant: Tenant<Text>, at: Moment, reports: [Report]) -> Bool {
+  // Repeating the latest close returns the same period and changes nothing, whatever has been
+  // reported since, and however often it has been repeated.
+  claim result
+
+  period = tenant.close_period(at)
+  for report in reports {
+    if report is :close_period(other) and other != at { break }
+    apply(edit tenant, report) catch _ { continue }
+  }
+
+  before = copy tenant
+  tenant.close_period(at) == period and tenant == before
+}
+
 pub fn cutoff_of_young_tenant(
   policy: Policy,
   start: Moment,

@@ -2,6 +2,7 @@
 // storage of its own, moves items there as time passes, and counts the recalls that follow.
 // Each counts for the floors that covered its item.
 
+import bytes { encode }
 import coldcutoff { Alternative, Policy, Tenant }
 import random
 
@@ -80,6 +81,7 @@ fn Model.recent_recalls(self, pair: Pair) -> List<Int> {
 }
 
 fn Model.close_period(edit self, at: Int) {
+  if @began == at { return }
   if @began is some(began) and at > began {
     for pair in @pairs() {
       if @entries_at_beginning.any(entry => entry.is_saved_by(pair, began)) {
@@ -232,6 +234,12 @@ fn expect_same_freeing(tenant: Tenant<Int>, model: Model, amount: Int) {
   }
 }
 
+fn expect_repeat(edit tenant: Tenant<Int>, at: Int) {
+  saved = encode(tenant)
+  period = tenant.close_period(hour(at))
+  expect encode(tenant) == saved and tenant.recent_periods().last() == period
+}
+
 test "a tenant agrees with a storage that's run under every cutoff" (seed: u32) {
   var rng = random.new(seed)
   policy = Policy {
@@ -257,6 +265,7 @@ test "a tenant agrees with a storage that's run under every cutoff" (seed: u32) 
         model.close_period(at)
       }
       5..=20 => model.now += rng.between(1, 3)
+      21..=22 => if model.began is some(latest) { expect_repeat(edit tenant, latest) }
       else => report(edit tenant, edit model, edit rng)
     }
 
