@@ -18,6 +18,7 @@
 12. When I ask to free space, the bytes to be freed are exactly the sum of the proposed items' sizes, each item once, and the shortfall is exact.
 13. Those items come longest idle first, and without the last of them, the amount wouldn't be reached.
 14. Asking to free space changes nothing in my tenant.
+15. Repeating my latest close changes nothing, whatever I've reported since.
 
 ## Other rules
 - The limit counts one tenant's recalls in one period, whatever their sizes.
@@ -36,9 +37,10 @@
 - A use of a fast item that's smaller than every floor counts against no pair, but is still its last use.
 - A new recall limit takes effect when the open period closes, and the whole window is then judged by it.
 - A tenant's total can't be more than 2^63 - 1 bytes. An item can be of 0 bytes.
-- A tenant that was saved before closes had a time keeps its cutoff. That one and the shorter ones count as tried, and if it has none, none do. Its open period has no known beginning, and tries nothing.
+- A tenant that was saved before closes had a time keeps its cutoff. That one and the shorter ones count as tried, and if it has none, none do. Its open period has no known beginning and tries nothing, and its next close is never a repeat.
 - A tenant that was saved before there were floors has just the floor 0.
-- A close is accepted with any time, and the next period begins then, even if that's earlier than the last close.
+- A close that isn't a repeat is accepted with any time, and the next period begins then, even if that's earlier than the last close.
+- A repeat returns its period as it was, even if the limit has changed since.
 - A request to free space takes the larger first of two items with the same last use, and leaves out items of 0 bytes.
 - While there's no pair in force, a request to free space proposes nothing, and its whole amount is short.
 - The amount to free can be from 0 to 2^63 - 1. A negative one panics, as a negative size does.

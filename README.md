@@ -43,7 +43,7 @@ demo/main.stet runs two tenants for a month. Build it with `stet build demo/main
 | `record_access(id, at)` | Reports a use. The item stays in its tier. |
 | `record_move(id)`, `record_recall(id, at)` | Report that an item went to slow storage, or was fetched back. |
 | `pin(id, at)`, `unpin(id)` | Keep an item from being proposed, or release it. |
-| `close_period(at)` | Ends a period at that time, and begins the next. It chooses the next cutoff and floor, and returns the recalls that each pair of them would have caused. Call it at a steady interval, such as daily. |
+| `close_period(at)` | Ends a period at that time, and begins the next. It chooses the next cutoff and floor, and returns the recalls that each pair of them would have caused. Call it at a steady interval, such as daily. To retry one, see below. |
 | `plan(now)` | Returns the items to move, and each pair's savings, its recalls and whether it `is_tried`. |
 | `plan_to_free(amount, now)` | Returns just enough items to free that many bytes, longest idle first. |
 | `should_move(id, now)` | Checks one item again. Use it if items may be used or pinned while you carry out a plan. |
@@ -52,10 +52,12 @@ demo/main.stet runs two tenants for a month. Build it with `stet build demo/main
 
 A report that can't be right, such as the recall of a fast item, fails with a `Refusal`. To keep a tenant across a restart, save `bytes.encode(tenant)`, and read it with `bytes.try_decode<Tenant<Text>>(saved)`. What an earlier version saved reads back too, but that version can't read what this one saves.
 
+**Only the latest close can be retried, and only with its original time.** A close with exactly that time is a *repeat*. It changes nothing and returns that close's period again, and what you've reported since stays in the open period. Any other time, earlier or later, closes another period, which uses up the warm-up and the window and can shorten the cutoff. So keep the time for a retry, and don't read the clock again.
+
 ## How the cutoff is chosen
 Each use goes into a histogram, by how long its item had been idle. It would have been a recall under every cutoff up to that age, supposing that items move as soon as they reach the cutoff. When a period closes, a tenant with no size floors takes the shortest tried cutoff that would have kept the limit in that period and in enough recent ones. If the reported recalls broke the limit, it leaves out those shorter than the cutoff in force. If none is left, there's no cutoff, and nothing is proposed.
 
-A cutoff that no item has reached yet shows no recalls, so it has to be tried first. A period *tries* a cutoff if, at the close that began it, an unpinned item in either tier had already been idle that long. The cutoff counts as tried from that period's close, even in the warm-up, and stays tried for good. A tenant's first period tries nothing, and nor does one that doesn't end later than it began. To have savings start sooner, give `add` an old item's real last use.
+A cutoff that no item has reached yet shows no recalls, so it has to be tried first. A period *tries* a cutoff if, at the close that began it, an unpinned item in either tier had already been idle that long. The cutoff counts as tried from that period's close, even in the warm-up, and stays tried for good. A tenant's first period tries nothing, and nor does one that ends earlier than it began. To have savings start sooner, give `add` an old item's real last use.
 
 | Policy field | Default | Meaning |
 |-|-|-|
@@ -166,6 +168,7 @@ These are proved of the calls that you make on a `Tenant`.
 - The `freed_bytes` and `shortfall` that it returns are exact. If you report its moves straight away, none is refused, and the fast bytes fall by just `freed_bytes`.
 
 **How the cutoff and the floor are chosen**
+- Repeating the latest close changes nothing and returns the same period, whatever was reported in between. Any other close closes a period.
 - A use counts once against each pair whose floor covered the item and whose cutoff the item had reached, and against no other. If the item is pinned, it has to have reached the cutoff by the time of its pin.
 - Closing a period returns exactly those counts and the reported recalls, and adds just that period to `recent_periods()`.
 - A period tries exactly the pairs that the rules above say, whatever is reported during it. A new tenant has tried none, and a tried pair stays tried.

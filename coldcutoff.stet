@@ -297,26 +297,45 @@ pub fn Tenant.record_recall(edit self, id: read Id, at: Moment) fails Refusal {
 // Ends the period that's open at this time, begins the next, and chooses its cutoff and floor. Call
 // it at a steady interval, even if nothing has happened, since the recall limit is for one period.
 // It looks at every item.
+//
+// A close with exactly the time of the latest close is a repeat. It changes nothing and returns
+// that close's period again, so retry a close with its original time.
 pub fn Tenant.close_period(edit self, at: Moment) -> ignorable Period {
   claim never panics except [count.overflow]
+  claim @tuner.fits(result) and @recent_periods().last() == result
+
+  // A repeat changes nothing, and any other close ends a period.
+  spec ends_period = not (old self).was_last_closed_at(at)
+  claim ends_period or identical(self, old self)
+  claim @was_last_closed_at(at)
 
   // The period holds exactly what was counted, and the next one starts from nothing.
-  claim result.recalls == old @tuner.recalls
-  claim result.broke_limit == (result.recalls > @policy().recall_limit)
-  claim @tuner.fits(result)
-  claim every i, recalls in result.recalls_by_cutoff { recalls == (old @tuner).counted(0, i) }
-  claim every level in 0..@policy().floors.size {
-    every i in 0..@policy().cutoffs.size {
-      recalls_of(result, level, i) == (old @tuner).counted(level, i)
+  claim if ends_period {
+    result.recalls == old @tuner.recalls
+      and result.broke_limit == (result.recalls > @policy().recall_limit)
+  }
+
+  claim if ends_period {
+    every i, recalls in result.recalls_by_cutoff { recalls == (old @tuner).counted(0, i) }
+  }
+
+  claim if ends_period {
+    every level in 0..@policy().floors.size {
+      every i in 0..@policy().cutoffs.size {
+        recalls_of(result, level, i) == (old @tuner).counted(level, i)
+      }
     }
   }
 
-  claim @tuner.has_counted_nothing()
+  claim if ends_period { @tuner.has_counted_nothing() }
 
   // Just that one period joins the history, and the oldest leaves only if the window is full.
   spec history = (old self).recent_periods() + [result]
-  claim @recent_periods() == history[max(0, history.size - @policy().window)..]
-  claim @tuner.periods_closed == old @tuner.periods_closed + 1
+  claim if ends_period {
+    @recent_periods() == history[max(0, history.size - @policy().window)..]
+  }
+
+  claim @tuner.periods_closed == old @tuner.periods_closed + Int(ends_period)
 
   // A pair has been tried if it had been before, or if this period tried it. One with no known
   // beginning tries nothing, and nor does one that doesn't end later than it began.
@@ -330,9 +349,8 @@ pub fn Tenant.close_period(edit self, at: Moment) -> ignorable Period {
 
   // The next period begins now, and is to try each floor with just the cutoffs that an unpinned
   // item which it covers has reached.
-  claim @tuner.beginning is some(next)
-    and next.at == at
-    and every level, floor in @policy().floors {
+  claim if ends_period {
+    @tuner.beginning is some(next) and next.at == at and every level, floor in @policy().floors {
       every cutoff in @policy().cutoffs {
         (next.idle_age_at(level) >= cutoff) == any id: Id {
           @get(id) is some(item)
@@ -342,10 +360,11 @@ pub fn Tenant.close_period(edit self, at: Moment) -> ignorable Period {
         }
       }
     }
+  }
 
   // The new pair is one that's allowed.
   claim if @tuner.pair() is some(chosen) {
-    @tuner.allows(chosen.level, chosen.position, result, old @tuner)
+    (not ends_period or @tuner.allows(chosen.level, chosen.position, result, old @tuner))
       and @cutoff() == @policy().cutoffs[chosen.position]
       and @floor() == @policy().floors[chosen.level]
   } else {
@@ -355,7 +374,9 @@ pub fn Tenant.close_period(edit self, at: Moment) -> ignorable Period {
   // No other that's allowed saves more, or saves as much and should have won the tie.
   claim every level, floor in @policy().floors {
     every i, cutoff in @policy().cutoffs {
-      if @tuner.allows(level, i, result, old @tuner) { @does_as_well_as(cutoff, floor, at) }
+      if ends_period and @tuner.allows(level, i, result, old @tuner) {
+        @does_as_well_as(cutoff, floor, at)
+      }
     }
   }
 
@@ -373,7 +394,8 @@ pub fn Tenant.close_period(edit self, at: Moment) -> ignorable Period {
   // floor or none, even if the caller moved nothing and so had no recalls.
   claim every level, floor in @policy().floors {
     every i, cutoff in @policy().cutoffs {
-      if (old self).cutoff() == cutoff
+      if ends_period
+          and (old self).cutoff() == cutoff
           and (old self).floor() == floor
           and recalls_of(result, level, i) > @policy().recall_limit {
         if @cutoff() is some(age) and @floor() is some(size) { age > cutoff or size > floor }
@@ -383,14 +405,14 @@ pub fn Tenant.close_period(edit self, at: Moment) -> ignorable Period {
 
   // These two don't go through `allows`, in case that's wrong. The new pair would have kept the
   // limit in this period, and at a percentile of 100, in every recent one.
-  claim if @tuner.pair() is some(chosen) {
+  claim if ends_period and @tuner.pair() is some(chosen) {
     recalls_of(result, chosen.level, chosen.position) <= @policy().recall_limit
       and (@policy().percentile < 100 or @always_kept_limit(chosen.level, chosen.position))
   }
 
   // And no space is wasted. If the warm-up is over and the limit wasn't broken, a tried pair that
   // always kept it is never passed over for one that saves less, or for none.
-  claim if @tuner.periods_closed >= @policy().warm_up and not result.broke_limit {
+  claim if ends_period and @tuner.periods_closed >= @policy().warm_up and not result.broke_limit {
     every level, floor in @policy().floors {
       every i, cutoff in @policy().cutoffs {
         if @has_tried_pair(cutoff, level) and @always_kept_limit(level, i) {
@@ -401,6 +423,8 @@ pub fn Tenant.close_period(edit self, at: Moment) -> ignorable Period {
   }
 
   claim identical(@items, old @items)
+
+  if @tuner.repeated_period(at) is some(repeated) { return repeated }
 
   ages = items.longest_idle_ages(@items, @policy().floors, at)
   beginning = Beginning { at, idle_age: ages[0], higher_idle_ages: ages[1..] }
@@ -561,6 +585,11 @@ fn Tenant.has_room_for(self, growth: Int) -> Bool { @total_bytes().checked_add(g
 // Whether every item but this one is as it was.
 pub spec fn Tenant.differs_only_at(self, id: Id, before: Tenant<Id>) -> Bool {
   every other: Id { other == id or @get(other) == before.get(other) }
+}
+
+// Whether the latest close had this time, so that another with it would be a repeat.
+pub spec fn Tenant.was_last_closed_at(self, at: Moment) -> Bool {
+  @tuner.periods_closed > 0 and @tuner.beginning is some(began) and began.at == at
 }
 
 // Whether the open period tries this cutoff with the floor at this level, if it ends at this time.

@@ -78,7 +78,7 @@ pub fn moves_after_access(
 pub fn run_period(edit tenant: Tenant<Text>, start: Moment, reports: [Report], end: Moment) {
   // A period tries a floor with just the cutoffs that a covered, unpinned item had reached at the
   // close that began it, whatever is reported during it, and none unless it ends later. What was
-  // tried stays tried.
+  // tried stays tried. If the first close here is a repeat, the original one began the period.
   claim every level, floor in (old tenant).policy().floors {
     every cutoff in (old tenant).policy().cutoffs {
       was_tried = (old tenant).has_tried_pair(cutoff, level)
@@ -90,13 +90,20 @@ pub fn run_period(edit tenant: Tenant<Text>, start: Moment, reports: [Report], e
           and start - item.last_used >= cutoff
       }
 
-      tenant.has_tried_pair(cutoff, level) == (was_tried or (was_reached and start < end))
+      is_trying = if (old tenant).was_last_closed_at(start) {
+        (old tenant).is_trying_pair(cutoff, level, end)
+      } else {
+        was_reached and start < end
+      }
+
+      tenant.has_tried_pair(cutoff, level) == (was_tried or is_trying)
     }
   }
 
   tenant.close_period(start)
   spec begun = tenant
   for report in reports {
+    invariant tenant.was_last_closed_at(start)
     invariant every level in 0..begun.policy().floors.size {
       every cutoff in begun.policy().cutoffs {
         tenant.has_tried_pair(cutoff, level) == begun.has_tried_pair(cutoff, level)
@@ -104,7 +111,7 @@ pub fn run_period(edit tenant: Tenant<Text>, start: Moment, reports: [Report], e
       }
     }
 
-    if report is :close_period(_) { break }
+    if report is :close_period(at) and at != start { break }
     apply(edit tenant, report) catch _ { continue }
   }
 
@@ -118,6 +125,8 @@ pub fn retry_close(edit tenant: Tenant<Text>, at: Moment, reports: [Report]) -> 
 
   period = tenant.close_period(at)
   for report in reports {
+    invariant tenant.was_last_closed_at(at) and tenant.recent_periods().last() == period
+
     if report is :close_period(other) and other != at { break }
     apply(edit tenant, report) catch _ { continue }
   }

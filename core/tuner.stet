@@ -184,6 +184,11 @@ pub fn Tuner.count_recall(edit self) { @recalls = count.add(@recalls, 1) }
 
 pub fn Tuner.set_recall_limit(edit self, limit: Count) { @policy.recall_limit = limit }
 
+// The period that a close at this time has already ended, if that's the latest close.
+pub fn Tuner.repeated_period(self, at: Moment) -> read Period? {
+  if @beginning?.at == at { @recent.last() } else { none }
+}
+
 // `savings` has a row for each floor, with a number for each cutoff.
 pub fn Tuner.close_period(edit self, next: Beginning, savings: [List<Int>]) -> Period {
   proved require next.higher_idle_ages.size == @policy.floors.size - 1
