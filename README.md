@@ -48,7 +48,7 @@ demo/main.stet runs two tenants for a month. Build it with `stet build demo/main
 | `plan_to_free(amount, now)` | Returns just enough items to free that many bytes, longest idle first. |
 | `should_move(id, now)` | Checks one item again. Use it if items may be used or pinned while you carry out a plan. |
 | `set_recall_limit(limit)` | Changes the limit, and keeps the history. |
-| `cutoff()`, `floor()`, `policy()`, `recent_periods()`, `get(id)`, `item_count()`, `fast_bytes`, `slow_bytes`, `total_bytes()` | Read the state. |
+| `cutoff()`, `floor()`, `policy()`, `recent_periods()`, `open_period_recalls()`, `get(id)`, `item_count()`, `fast_bytes`, `slow_bytes`, `total_bytes()` | Read the state. |
 
 A report that can't be right, such as the recall of a fast item, fails with a `Refusal`. To keep a tenant across a restart, save `bytes.encode(tenant)`, and read it with `bytes.try_decode<Tenant<Text>>(saved)`. What an earlier version saved reads back too, but that version can't read what this one saves.
 

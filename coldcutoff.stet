@@ -79,7 +79,7 @@ pub type Tenant<Id: Key + Owned + Copy> {
   }
   // Until then, only accesses and recalls change the period's counts.
   claim every pub method except [close_period, record_recall] {
-    @tuner.recalls == old @tuner.recalls
+    @open_period_recalls() == (old self).open_period_recalls()
   }
   claim every pub method except [close_period, record_recall, record_access] {
     @tuner.ages_at_use == old @tuner.ages_at_use
@@ -134,6 +134,9 @@ pub fn Tenant.policy(self) -> read Policy { @tuner.policy }
 
 // The periods that the pair in force was chosen from, oldest first.
 pub fn Tenant.recent_periods(self) -> [Period] { @tuner.recent }
+
+// How many recalls have been reported in the period that's open.
+pub fn Tenant.open_period_recalls(self) -> Int { @tuner.recalls }
 
 // Starts tracking an item that's in fast storage. For an item that's older than the Tenant, give
 // the time that it was really last used, if you know it.
@@ -282,7 +285,8 @@ pub fn Tenant.record_recall(edit self, id: read Id, at: Moment) fails Refusal {
   }
 
   claim if succeeds and (old self).get(id) is some(was) {
-    @tuner.recalls == old @tuner.recalls + 1 and counted_use(old @tuner, @tuner, was, at)
+    @open_period_recalls() == (old self).open_period_recalls() + 1
+      and counted_use(old @tuner, @tuner, was, at)
   }
 
   edit item = @items.get(id) else fail :unknown_item
@@ -311,7 +315,7 @@ pub fn Tenant.close_period(edit self, at: Moment) -> ignorable Period {
 
   // The period holds exactly what was counted, and the next one starts from nothing.
   claim if ends_period {
-    result.recalls == old @tuner.recalls
+    result.recalls == (old self).open_period_recalls()
       and result.broke_limit == (result.recalls > @policy().recall_limit)
   }
 

@@ -287,7 +287,7 @@ test "a tenant that the first version saved still reads back" {
   same = seasoned_tenant()
   expect tenant == Tenant { ..same, tuner: tenant.tuner }
   expect tenant.policy() == same.policy() and tenant.recent_periods() == same.recent_periods()
-  expect tenant.tuner.periods_closed == 1 and tenant.tuner.recalls == 1
+  expect tenant.tuner.periods_closed == 1 and tenant.open_period_recalls() == 1
   expect tenant.tuner.ages_at_use == same.tuner.ages_at_use
   expect tenant.cutoff() == 1h and tenant.tuner.tried_up_to(0) == 1h
   expect tenant.tuner.beginning is none

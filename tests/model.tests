@@ -202,6 +202,7 @@ fn expect_agreement(tenant: Tenant<Int>, model: Model) {
   expect tenant.fast_bytes == fast.sum(entry => entry.bytes)
   expect tenant.fast_bytes + tenant.slow_bytes == model.entries.sum(entry => entry.bytes)
   expect tenant.item_count() == model.entries.size and tenant.policy() == model.policy
+  expect tenant.open_period_recalls() == model.real_recalls
   for position, cutoff in cutoffs {
     expect tenant.recent_periods().map(period => period.recalls_by_cutoff[position])
       == model.recent_recalls(Pair { cutoff, floor: model.policy.floors[0] })
