@@ -476,6 +476,9 @@ pub fn Tenant.plan(self, now: Moment) -> Plan<Id> {
     @get(id) is some(item) and @floor() is some(floor) and item.bytes >= floor
   }
 
+  // Nothing is proposed while the open period's recalls are over the limit.
+  claim if @open_period_recalls() > @policy().recall_limit { result.moves.is_empty() }
+
   // Whatever the cutoff is, an item that's in use at this moment is never proposed.
   claim every id in result.moves { @get(id) is some(item) and item.last_used < now }
 
@@ -519,6 +522,11 @@ pub fn Tenant.plan_to_free(self, amount: ByteCount, now: Moment) -> FreeingPlan<
 
   claim result.freed_bytes <= @fast_bytes
 
+  // While the open period's recalls are over the limit, it's wholly short.
+  claim if @open_period_recalls() > @policy().recall_limit {
+    result.moves.is_empty() and result.shortfall == amount
+  }
+
   // The bytes are exactly those of the proposed items, each once, and the shortfall is exact.
   claim result.moves.all_distinct(id => id)
   claim result.freed_bytes == freeing.size_of(result.moves, @items)
@@ -560,7 +568,8 @@ pub fn Tenant.should_move(self, id: read Id, now: Moment) -> Bool {
       and item.bytes >= floor
       and item.tier is :fast
       and item.pinned_since is none
-      and now - item.last_used >= cutoff)
+      and now - item.last_used >= cutoff
+      and @open_period_recalls() <= @policy().recall_limit)
 
   @get(id) is some(item)
     and @cutoff() is some(cutoff)

@@ -75,6 +75,32 @@ pub fn moves_after_access(
   tenant.plan(now).moves
 }
 
+pub fn moves_after_broken_limit(
+  edit tenant: Tenant<Text>,
+  began: Moment,
+  later: [Report],
+  now: Moment,
+) -> List<Text> {
+  // Once the limit is broken, nothing moves that could be recalled again, whatever is reported
+  // later, until the period is really closed or the limit is raised.
+  spec was_broken = (old tenant).was_last_closed_at(began)
+    and (old tenant).open_period_recalls() > (old tenant).policy().recall_limit
+  claim if was_broken { result.is_empty() }
+
+  for report in later {
+    invariant if was_broken {
+      tenant.was_last_closed_at(began)
+        and tenant.open_period_recalls() > tenant.policy().recall_limit
+    }
+
+    if report is :close_period(at) and at != began { break }
+    if report is :set_recall_limit(limit) and limit > tenant.policy().recall_limit { break }
+    apply(edit tenant, report) catch _ { continue }
+  }
+
+  tenant.plan(now).moves
+}
+
 pub fn run_period(edit tenant: Tenant<Text>, start: Moment, reports: [Report], end: Moment) {
   // A period tries a floor with just the cutoffs that a covered, unpinned item had reached at the
   // close that began it, whatever is reported during it, and none unless it ends later. What was

@@ -126,12 +126,15 @@ fn Model.alternative(self, pair: Pair) -> Alternative {
   }
 }
 
+fn Model.due_entries(self) -> List<Entry> {
+  if @real_recalls > @policy.recall_limit { return [] }
+  pair = @pair else return []
+  @entries.filter(entry => not entry.is_slow and entry.is_saved_by(pair, @now))
+}
+
 // Picks the entries that free this amount, one at a time.
 fn Model.entries_to_free(self, amount: Int) -> List<Entry> {
-  pair = @pair else return []
-  var left = @entries.filter(
-    entry => not entry.is_slow and entry.bytes > 0 and entry.is_saved_by(pair, @now)
-  )
+  var left = @due_entries().filter(entry => entry.bytes > 0)
   var taken = List<Entry>()
   while taken.sum(entry => entry.bytes) < amount {
     next = left.find_max_by(entry => (@now - entry.last_used, entry.bytes)) else break
@@ -214,10 +217,13 @@ fn expect_agreement(tenant: Tenant<Int>, model: Model) {
   }
 
   plan = tenant.plan(hour(model.now))
-  due = fast.filter(entry => model.pair is some(pair) and entry.is_saved_by(pair, model.now))
+  due = model.due_entries().map(entry => entry.id)
   expect plan.cutoff == model.pair.map(pair => pair.cutoff * 1h)
   expect plan.floor() == model.pair?.floor and tenant.floor() == plan.floor()
-  expect plan.moves.sorted() == due.map(entry => entry.id).sorted()
+  expect plan.moves.sorted() == due.sorted()
+  expect model.entries.all(
+    entry => tenant.should_move(entry.id, hour(model.now)) == due.has(entry.id)
+  )
   expect plan.alternatives == model.pairs().map(pair => model.alternative(pair))
 }
 
