@@ -19,6 +19,7 @@
 13. Those items come longest idle first, and without the last of them, the amount wouldn't be reached.
 14. Asking to free space changes nothing in my tenant.
 15. Repeating my latest close changes nothing, whatever I've reported since.
+16. Nothing is proposed while the open period's reported recalls are over my limit.
 
 ## Other rules
 - The limit counts one tenant's recalls in one period, whatever their sizes.
@@ -35,7 +36,7 @@
 - A use of a pinned item counts only against the cutoffs that the item reached before it was pinned.
 - A pair's savings leave out pinned items, and include cold items that have already moved, however small.
 - A use of a fast item that's smaller than every floor counts against no pair, but is still its last use.
-- A new recall limit takes effect when the open period closes, and the whole window is then judged by it.
+- A new recall limit starts or ends a pause at once. It only changes the pair when the open period closes, and the whole window is then judged by it.
 - A tenant's total can't be more than 2^63 - 1 bytes. An item can be of 0 bytes.
 - A tenant that was saved before closes had a time keeps its cutoff. That one and the shorter ones count as tried, and if it has none, none do. Its open period has no known beginning and tries nothing, and its next close is never a repeat.
 - A tenant that was saved before there were floors has just the floor 0.

@@ -54,6 +54,8 @@ A report that can't be right, such as the recall of a fast item, fails with a `R
 
 **Only the latest close can be retried, and only with its original time.** A close with exactly that time is a *repeat*. It changes nothing and returns that close's period again, and what you've reported since stays in the open period. Any other time, earlier or later, closes another period, which uses up the warm-up and the window and can shorten the cutoff. So keep the time for a retry, and don't read the clock again.
 
+**Nothing is proposed while `open_period_recalls()` is more than your limit.** That's the recalls that you've reported since the latest close. During this *pause*, a plan has no moves, `should_move` says no, and `plan_to_free` is wholly short. The cutoff in force and a plan's alternatives stay as they are. Changing the limit starts or ends a pause at once. Closing the period ends it too, but a repeat doesn't.
+
 ## How the cutoff is chosen
 Each use goes into a histogram, by how long its item had been idle. It would have been a recall under every cutoff up to that age, supposing that items move as soon as they reach the cutoff. When a period closes, a tenant with no size floors takes the shortest tried cutoff that would have kept the limit in that period and in enough recent ones. If the reported recalls broke the limit, it leaves out those shorter than the cutoff in force. If none is left, there's no cutoff, and nothing is proposed.
 
@@ -153,7 +155,7 @@ It returns a `FreeingPlan`, and changes nothing, so report each move as you make
 - `freed_bytes` is the sum of their sizes.
 - `shortfall` is how far that is below the amount, or 0 if it isn't. Falling short is no failure, and you still get the items.
 
-**It only takes items that `plan` would propose, so check `shortfall`.** However much you ask for, it leaves an item that's pinned, was used more recently than the cutoff or is smaller than the floor. While there's no pair in force, the whole amount is short.
+**It only takes items that `plan` would propose, so check `shortfall`.** However much you ask for, it leaves an item that's pinned, was used more recently than the cutoff or is smaller than the floor. While there's no pair in force, or the open period's recalls are over your limit, the whole amount is short.
 
 ## Speed
 Only `plan`, `plan_to_free` and `close_period` look at every item. Ten million items with Int ids and 255 cutoffs took 700 MB, 0.2 µs for an access, 0.03 s for a close and 0.3 s for a plan. With 16 floors a close took 0.2 s, and the rest were about the same. With all ten million cold, `plan_to_free` took under a second for any amount, or up to 1.5 s with paths as ids.
@@ -162,7 +164,8 @@ Only `plan`, `plan_to_free` and `close_period` look at every item. Ten million i
 These are proved of the calls that you make on a `Tenant`.
 
 **What's proposed**
-- A plan proposes exactly the fast, unpinned items that have been idle for the cutoff and are no smaller than the floor, once each. So it never has a pinned item, a small one or a recently used one, whatever order the accesses were reported in. With no pair in force, it proposes nothing.
+- While the open period's reported recalls are over the limit, a plan, `should_move` and `plan_to_free` propose nothing. That lasts until the period is closed or the limit is raised.
+- At any other time, a plan proposes exactly the fast, unpinned items that have been idle for the cutoff and are no smaller than the floor, once each. So it never has a pinned item, a small one or a recently used one, whatever order the accesses were reported in. With no pair in force, it proposes nothing.
 - A plan lists the pairs in order, and shows each one's exact savings and bytes to move, whether it has been tried, and its recalls in the latest period and the worst recent one.
 - `plan_to_free` takes only items that `plan` would propose, once each, and none of 0 bytes. It takes the longest idle first, and the larger of two with the same last use. It skips none, and stops as soon as it reaches the amount.
 - The `freed_bytes` and `shortfall` that it returns are exact. If you report its moves straight away, none is refused, and the fast bytes fall by just `freed_bytes`.

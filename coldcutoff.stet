@@ -135,7 +135,8 @@ pub fn Tenant.policy(self) -> read Policy { @tuner.policy }
 // The periods that the pair in force was chosen from, oldest first.
 pub fn Tenant.recent_periods(self) -> [Period] { @tuner.recent }
 
-// How many recalls have been reported in the period that's open.
+// How many recalls have been reported in the period that's open. Nothing is proposed while that's
+// more than the limit.
 pub fn Tenant.open_period_recalls(self) -> Int { @tuner.recalls }
 
 // Starts tracking an item that's in fast storage. For an item that's older than the Tenant, give
@@ -458,7 +459,8 @@ pub fn Tenant.close_period(edit self, at: Moment) -> ignorable Period {
 }
 
 // Returns the items to move, and what each pair would save. It looks at every item. An item
-// counts as fast, and is proposed again, until its move is reported.
+// counts as fast, and is proposed again, until its move is reported. While the open period's
+// recalls are over the limit, there are no items to move, and the rest is as usual.
 pub fn Tenant.plan(self, now: Moment) -> Plan<Id> {
   claim never panics
   claim result.cutoff == @cutoff() and result.floor() == @floor()
@@ -498,7 +500,7 @@ pub fn Tenant.plan(self, now: Moment) -> Plan<Id> {
   Plan {
     cutoff: @cutoff(),
     min_bytes: @floor() else 0,
-    moves: if @cutoff() is some(cutoff) and @floor() is some(floor) {
+    moves: if @pair_to_propose_by() is some((cutoff, floor)) {
       planning.moves(@items, cutoff, floor, now)
     } else {
       []
@@ -550,7 +552,7 @@ pub fn Tenant.plan_to_free(self, amount: ByteCount, now: Moment) -> FreeingPlan<
     }
   }
 
-  if @cutoff() is some(cutoff) and @floor() is some(floor) {
+  if @pair_to_propose_by() is some((cutoff, floor)) {
     freeing.plan(@items, cutoff, floor, amount, now)
   } else {
     FreeingPlan { moves: [], freed_bytes: 0, shortfall: amount }
@@ -572,18 +574,24 @@ pub fn Tenant.should_move(self, id: read Id, now: Moment) -> Bool {
       and @open_period_recalls() <= @policy().recall_limit)
 
   @get(id) is some(item)
-    and @cutoff() is some(cutoff)
-    and @floor() is some(floor)
+    and @pair_to_propose_by() is some((cutoff, floor))
     and item.should_move(cutoff, floor, now)
 }
 
-// Changes the limit, for the period that's open and those after it.
+// Changes the limit, for the period that's open and those after it. If the open period's recalls
+// are over the new limit, proposals stop at once, and if they no longer are, they start again.
 pub fn Tenant.set_recall_limit(edit self, limit: Count) {
   claim never panics
   claim @policy() == Policy { ..(old self).policy(), recall_limit: limit }
   claim identical(@items, old @items)
 
   @tuner.set_recall_limit(limit)
+}
+
+// The cutoff and the floor in force, or none if nothing may be proposed.
+fn Tenant.pair_to_propose_by(self) -> (Duration, Int)? {
+  if @tuner.is_over_limit() { return none }
+  (try @cutoff(), try @floor())
 }
 
 fn record_use(edit tuner: Tuner, edit item: Item, at: Moment) {

@@ -182,6 +182,9 @@ pub fn Tuner.count_use(edit self, age: Duration, top: Int) {
 
 pub fn Tuner.count_recall(edit self) { @recalls = count.add(@recalls, 1) }
 
+// Whether the open period's reported recalls are more than the limit as it stands.
+pub fn Tuner.is_over_limit(self) -> Bool { @recalls > @policy.recall_limit }
+
 pub fn Tuner.set_recall_limit(edit self, limit: Count) { @policy.recall_limit = limit }
 
 // The period that a close at this time has already ended, if that's the latest close.
@@ -230,7 +233,7 @@ pub fn Tuner.close_period(edit self, next: Beginning, savings: [List<Int>]) -> P
   totals = histogram.totals_by_floor([@ages_at_use] + @higher_ages_at_use, @policy.cutoffs)
   period = Period {
     recalls: @recalls,
-    broke_limit: @recalls > @policy.recall_limit,
+    broke_limit: @is_over_limit(),
     recalls_by_cutoff: totals[0],
     higher_recalls: totals[1..],
   }
