@@ -160,6 +160,8 @@ It returns a `FreeingPlan`, and changes nothing, so report each move as you make
 ## Speed
 Only `plan`, `plan_to_free` and `close_period` look at every item. Ten million items with Int ids and 255 cutoffs took 700 MB, 0.2 µs for an access, 0.03 s for a close and 0.3 s for a plan. With 16 floors a close took 0.2 s, and the rest were about the same. With all ten million cold, `plan_to_free` took under a second for any amount, or up to 1.5 s with paths as ids.
 
+A close also reads the window. With 255 cutoffs, 16 floors and a window of 2,016, replaying 2,016 closes took under half a second if the busy periods were alike, and up to 3 s if each floor needed a cutoff of its own.
+
 ## What's proved
 These are proved of the calls that you make on a `Tenant`.
 
@@ -202,6 +204,7 @@ These are proved of the calls that you make on a `Tenant`.
 - A tenant that an earlier version saved still reads back, with the right cutoffs counted as tried.
 - A program with no floors gets the answers that it did before there were floors.
 - A count can reach 2^63 - 1 before it panics.
+- Closes stay quick with a long window, whichever periods are busy.
 - The defaults, the ranges of a policy's fields, the text of each refusal, the examples' results and the demo.
 
 The tests also compare the whole package with a model that runs a separate storage under every cutoff, with up to four floors and windows of up to 120 periods.

@@ -271,11 +271,15 @@ fn Tuner.tried_after_close(self, level: Int, end: Moment) -> Duration {
 pub data Pair { level: Int, position: Int }
 
 fn Tuner.best_pair(self, latest: Period, savings: [List<Int>]) -> Pair? {
-  proved require @fits(latest) and @has_every_pair(savings)
+  proved require @recent.last() == latest and @has_every_pair(savings)
+  proved require latest.broke_limit == (latest.recalls > @policy.recall_limit)
   claim if result is some(chosen) { @offers(chosen, latest) }
   claim every i in 0..@policy.cutoffs.size {
     every level in 0..@policy.floors.size { @cannot_beat(result, level, i, latest, savings) }
   }
+
+  if @periods_closed < @policy.warm_up { return none }
+  shortest = @shortest_cautious(latest)
 
   // The first of a tie stays, so the order of these loops is the rule for ties.
   var best: Pair? = none
@@ -294,31 +298,81 @@ fn Tuner.best_pair(self, latest: Period, savings: [List<Int>]) -> Pair? {
         continue
       }
 
-      if @may_choose(level, position, latest) { best = Pair { level, position } }
+      if position >= shortest[level] and @is_eligible(level, position, latest) {
+        best = Pair { level, position }
+      }
     }
   }
 
   best
 }
 
-fn Tuner.may_choose(self, level: Int, position: Int, latest: Period) -> Bool {
-  proved require @has_pair(level, position) and @fits(latest)
-  claim if latest.broke_limit == (latest.recalls > @policy.recall_limit) {
-    result == @allows(level, position, latest, self)
-  }
+// Whether the pair has been tried, and is no bolder than the latest period leaves room for.
+fn Tuner.is_eligible(self, level: Int, position: Int, latest: Period) -> Bool {
+  proved require @has_pair(level, position)
 
   cutoff = @policy.cutoffs[position]
-  if @periods_closed < @policy.warm_up or cutoff > @tried_up_to(level) { return false }
 
   // Recalls can break the limit while the histogram looks fine, as when they're of items that moved
   // under an earlier, shorter cutoff. If there's no cutoff now, any cutoff would be shorter.
   is_no_bolder = @cutoff is some(held) and cutoff >= held and level >= @level
-  (is_no_bolder or not latest.broke_limit) and @is_cautious(level, position, latest)
+  cutoff <= @tried_up_to(level) and (is_no_bolder or not latest.broke_limit)
+}
+
+// For each floor, the position of its shortest cautious cutoff, or the number of cutoffs if it has
+// none. Asking about a pair reads the whole window, so this asks about few of them. It relies on a
+// cautious pair staying so with a longer cutoff or a higher floor.
+fn Tuner.shortest_cautious(self, latest: Period) -> List<Int> {
+  proved require @recent.last() == latest
+  claim result.size == @policy.floors.size
+  claim every level, first in result {
+    every i in 0..@policy.cutoffs.size { @keeps_limit(level, i, latest) == (i >= first) }
+  }
+
+  var shortest = List<Int>()
+  var first = if @is_cautious(0, 0, latest) { 0 } else { @policy.cutoffs.size }
+  for level in 0..@policy.floors.size {
+    invariant shortest.size == level and 0 <= first <= @policy.cutoffs.size
+    invariant first == @policy.cutoffs.size or @keeps_limit(max(level - 1, 0), first, latest)
+    invariant every done, found in shortest {
+      every i in 0..@policy.cutoffs.size { @keeps_limit(done, i, latest) == (i >= found) }
+    }
+
+    proof if first < @policy.cutoffs.size {
+      stays_cautious(self, latest, max(level - 1, 0), first, level, first)
+    }
+
+    first = @first_cautious_below(first, level, latest)
+    prove every i in 0..@policy.cutoffs.size { @keeps_limit(level, i, latest) == (i >= first) } by {
+      if i >= first {
+        stays_cautious(self, latest, level, first, level, i)
+      } else {
+        stays_cautious(self, latest, level, i, level, first - 1)
+      }
+    }
+
+    shortest.push(first)
+  }
+
+  shortest
+}
+
+// Returns the first position before `end` whose cutoff is cautious with this floor, or else `end`.
+fn Tuner.first_cautious_below(self, end: Int, level: Int, latest: Period) -> Int {
+  proved require 0 <= end <= @policy.cutoffs.size and @has_pair(level, 0) and @fits(latest)
+  claim 0 <= result <= end
+  claim result == end or @keeps_limit(level, result, latest)
+  claim result == 0 or not @keeps_limit(level, result - 1, latest)
+
+  // A floor often has the same answer as the one below it, and then there's no need to search.
+  if end == 0 or not @is_cautious(level, end - 1, latest) { return end }
+  (end - 1).partition_point(position => not @is_cautious(level, position, latest))
 }
 
 // The latest period is never let off as an outlier, since it may be the start of a new pattern.
 fn Tuner.is_cautious(self, level: Int, position: Int, latest: Period) -> Bool {
   proved require @has_pair(level, position) and @fits(latest)
+  claim result == @keeps_limit(level, position, latest)
 
   limit = @policy.recall_limit
   if recalls_of(latest, level, position) > limit { return false }
@@ -326,21 +380,67 @@ fn Tuner.is_cautious(self, level: Int, position: Int, latest: Period) -> Bool {
   kept * 100 >= @recent.size * @policy.percentile
 }
 
+proof fn stays_cautious(
+  tuner: Tuner,
+  latest: Period,
+  lower: Int,
+  shorter: Int,
+  level: Int,
+  position: Int,
+) {
+  require tuner.recent.last() == latest and tuner.has_pair(level, position)
+  require 0 <= lower <= level and 0 <= shorter <= position
+  claim if tuner.keeps_limit(lower, shorter, latest) { tuner.keeps_limit(level, position, latest) }
+
+  prove every period in tuner.recent {
+    recalls_of(period, level, position) <= recalls_of(period, lower, shorter)
+  } by {
+    recalls_fall(tuner, period, lower, shorter, level, position)
+  }
+}
+
+proof fn recalls_fall(
+  tuner: Tuner,
+  period: Period,
+  lower: Int,
+  shorter: Int,
+  level: Int,
+  position: Int,
+) {
+  require tuner.recent.has(period) and tuner.has_pair(level, position)
+  require 0 <= lower <= level and 0 <= shorter <= position
+  claim recalls_of(period, level, position) <= recalls_of(period, lower, shorter)
+  decreases level + position
+
+  if shorter < position {
+    recalls_fall(tuner, period, lower, shorter, level, position - 1)
+  } else if lower < level {
+    recalls_fall(tuner, period, lower, shorter, level - 1, position)
+  }
+}
+
 // Whether this pair may follow the one that was in force before, once the latest period is in the
 // window.
 pub spec fn Tuner.allows(self, level: Int, position: Int, latest: Period, before: Tuner) -> Bool {
   require @has_pair(level, position) and @fits(latest)
 
-  limit = @policy.recall_limit
-  breaches = @recent.count(period => recalls_of(period, level, position) > limit)
   is_no_shorter = before.cutoff is some(age) and @policy.cutoffs[position] >= age
   is_no_lower = before.floor() is some(floor) and @policy.floors[level] >= floor
 
   @periods_closed >= @policy.warm_up
     and @policy.cutoffs[position] <= @tried_up_to(level)
-    and recalls_of(latest, level, position) <= limit
+    and @keeps_limit(level, position, latest)
+    and (latest.recalls <= @policy.recall_limit or (is_no_shorter and is_no_lower))
+}
+
+// Whether this pair would have kept the limit in the latest period, and in enough of the window.
+spec fn Tuner.keeps_limit(self, level: Int, position: Int, latest: Period) -> Bool {
+  require @has_pair(level, position) and @fits(latest)
+
+  limit = @policy.recall_limit
+  breaches = @recent.count(period => recalls_of(period, level, position) > limit)
+  recalls_of(latest, level, position) <= limit
     and breaches * 100 <= @recent.size * (100 - @policy.percentile)
-    and (latest.recalls <= limit or (is_no_shorter and is_no_lower))
 }
 
 // How many of the open period's uses count against this pair.
@@ -400,7 +500,7 @@ pub spec fn Tuner.pair(self) -> Pair? {
 spec fn Tuner.offers(self, pair: Pair, latest: Period) -> Bool {
   require @fits(latest)
 
-  @has_pair(pair.level, pair.position) and @may_choose(pair.level, pair.position, latest)
+  @has_pair(pair.level, pair.position) and @allows(pair.level, pair.position, latest, self)
 }
 
 // Whether the pair at this level and position can't be chosen, or is no better than the best one.
@@ -414,7 +514,7 @@ spec fn Tuner.cannot_beat(
 ) -> Bool {
   require @has_pair(level, position) and @fits(latest) and @has_every_pair(savings)
 
-  not @may_choose(level, position, latest)
+  not @allows(level, position, latest, self)
     or (best is some(chosen)
       and @has_pair(chosen.level, chosen.position)
       and chosen.is_no_worse(level, position, savings))
