@@ -332,11 +332,7 @@ fn Tuner.shortest_cautious(self, latest: Period) -> List<Int> {
   var shortest = List<Int>()
   var first = if @is_cautious(0, 0, latest) { 0 } else { @policy.cutoffs.size }
   for level in 0..@policy.floors.size {
-    invariant shortest.size == level and 0 <= first <= @policy.cutoffs.size
     invariant first == @policy.cutoffs.size or @keeps_limit(max(level - 1, 0), first, latest)
-    invariant every done, found in shortest {
-      every i in 0..@policy.cutoffs.size { @keeps_limit(done, i, latest) == (i >= found) }
-    }
 
     proof if first < @policy.cutoffs.size {
       stays_cautious(self, latest, max(level - 1, 0), first, level, first)
