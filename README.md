@@ -70,7 +70,12 @@ A cutoff that no item has reached yet shows no recalls, so it has to be tried fi
 | `percentile` | 100 | The percentage of them in which the chosen pair has to have kept the limit. |
 | `warm_up` | 7 | How many periods have to close before there's a cutoff. |
 
-A pattern that hasn't been seen yet can still break the limit. So make `window` and `warm_up` cover your longest cycle, such as a monthly report.
+A pattern that hasn't been seen yet can still break the limit. So make `window` and `warm_up` cover your longest cycle.
+
+**The defaults don't cover a monthly report.** With daily closes, a window of 30 forgets one report a day before the next in a 31-day month, so its items move and are all recalled. Use `window: 31, warm_up: 32`. For any cycle:
+- Set `window` to the longest gap between two reads, in periods, rounded up. Leave `percentile` at 100, or the read can be let off as an outlier.
+- Set `warm_up` to one more than that, so that it lasts until a read has shown a whole gap. That's enough if the items are read in the tenant's first period, or you give `add` their real last use. Otherwise use twice the window, which is 62 for a monthly report.
+- Have a cutoff that's longer than the longest gap, such as 45 days, or nothing will move. Have none that only some gaps reach: 30 days looks safe after February.
 
 Trying a cutoff can't foresee everything. One old item is enough to try it for thousands of new ones, and a bulk load meets the cutoff that's already in force. Either can move many items too soon, and their recalls go on after the cutoff has grown.
 
@@ -205,6 +210,7 @@ These are proved of the calls that you make on a `Tenant`.
 - A program with no floors gets the answers that it did before there were floors.
 - A count can reach 2^63 - 1 before it panics.
 - Closes stay quick with a long window, whichever periods are busy.
+- The settings for a monthly report and for other cycles.
 - The defaults, the ranges of a policy's fields, the text of each refusal, the examples' results and the demo.
 
 The tests also compare the whole package with a model that runs a separate storage under every cutoff, with up to four floors and windows of up to 120 periods.
