@@ -39,7 +39,7 @@ demo/main.stet runs two tenants for a month. Build it with `stet build demo/main
 
 | Call | What it does |
 |-|-|
-| `add(id, bytes, last_used)`, `resize(id, bytes)`, `remove(id)` | Report items and their sizes. An id can be of any type that keys a Map. |
+| `add(id, bytes, last_used)`, `resize(id, bytes)`, `remove(id)` | Report items and their sizes. For a write, report the access first and then the resize. An id can be of any type that keys a Map. |
 | `record_access(id, at)` | Reports a use. The item stays in its tier. |
 | `record_move(id)`, `record_recall(id, at)` | Report that an item went to slow storage, or was fetched back. |
 | `pin(id, at)`, `unpin(id)` | Keep an item from being proposed, or release it. |
@@ -124,6 +124,8 @@ A *pair* is one of your cutoffs with one of your floors. A floor *covers* an ite
 - A close chooses the allowed pair that saves the most at that time, even if that's nothing. A tie goes to the shorter cutoff, and then the lower floor. If no pair is allowed, there's no cutoff and no floor.
 
 A plan's `alternatives` and a period's `recalls_by_pair()` list the lowest floor first, and within a floor, the shortest cutoff. A period's `recalls_by_cutoff` is for the lowest floor. The floors are fixed for a tenant's life.
+
+**Report a write's access before its resize.** A resize has no time, so a use goes by the size just before its report. If you empty a file and report the resize to 0 first, the access counts against no floor above 0. The file then looks unused, so too short a cutoff is chosen, and it's moved and recalled again and again.
 
 Floors added a field to `Policy`, `Period`, `Plan` and `Alternative`. An earlier program can still build and compare those without it, but a pattern that listed all their fields has to end with `..`.
 

@@ -164,7 +164,9 @@ pub fn Tenant.add(edit self, id: read Id, bytes: ByteCount, last_used: Moment) f
 }
 
 // Changes an item's size, in whichever tier it's in. This isn't a use, so report a write as an
-// access too.
+// access too, and do that first. A use goes by the size just before its report, so a resize to
+// below a floor would hide it from that floor. Too short a cutoff could then be chosen, and the
+// item be moved and recalled again and again.
 pub fn Tenant.resize(edit self, id: read Id, bytes: ByteCount) fails Refusal {
   claim never panics
   claim if (old self).get(id) is some(was)

@@ -186,6 +186,18 @@ test "a resize just before a use does" {
   expect pair(tenant) == (6h, 0)
 }
 
+test "a rewrite only counts if its access is reported before it's emptied" {
+  (is_access_first, recalls) = each((true, [1, 0]), (false, [0, 0]))
+  var tenant = Tenant<Text>.new(Policy { ..policy, floors: [100] })
+  tenant.add("A", 1000, hour(-2))
+  close(edit tenant, 0)
+  if is_access_first { tenant.record_access("A", hour(0) + 30m) }
+  tenant.resize("A", 0)
+  if not is_access_first { tenant.record_access("A", hour(0) + 30m) }
+  tenant.resize("A", 1000)
+  expect close(edit tenant, 1) == recalls
+}
+
 test "a period that breaks the limit holds a floor that the savings would lower" {
   var tenant = three_items(Policy { ..policy, window: 1 })
   access_c(edit tenant)
