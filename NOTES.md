@@ -1,11 +1,11 @@
 # Notes
 
 ## Open questions about the spec
-- Should a request to free space ever take an item that was used more recently than the cutoff, or is smaller than the floor? Its ticket says that it takes "the unpinned items in fast storage", but doesn't name rules 2 and 11, so they're kept. Such items are left out, and a request can fall short while they're still in fast storage.
+None.
 
 ## Rules that must always hold
 1. An item that I've pinned is never proposed.
-2. An item that I've used more recently than the cutoff is never proposed.
+2. An item that I've used more recently than the cutoff is never proposed, even if a request to free space then falls short.
 3. A period that breaks my recall limit never shortens the cutoff and never lowers the floor.
 4. My fast and slow bytes always add up to the exact total of my items.
 5. The pair that a close chooses is from my policy, has been tried, and would have kept my limit as my policy asks. No other allowed pair had larger savings at that close.
@@ -14,7 +14,7 @@
 8. The pair in force is one of my policy's, and there's none during the warm-up, even if my tenant was read from damaged data.
 9. A tenant that I've saved, in this version or an earlier one, reads back with nothing lost.
 10. The pair in force has always been tried.
-11. An item that's smaller than the floor in force is never proposed.
+11. An item that's smaller than the floor in force is never proposed, even if a request to free space then falls short.
 12. When I ask to free space, the bytes to be freed are exactly the sum of the proposed items' sizes, each item once, and the shortfall is exact.
 13. Those items come longest idle first, and without the last of them, the amount wouldn't be reached.
 14. Asking to free space changes nothing in my tenant.

@@ -1,4 +1,5 @@
 # Reviews
+These describe the commits that they name. Since then, the owner has accepted gap 1, gaps 2, 9 and 11 have been fixed, and README.md explains 8 and 10. Gaps 12 and 13 are still open.
 
 ## 2027-01-08, at 051c257
 **No bug found.**
