@@ -50,7 +50,7 @@ demo/main.stet runs two tenants for a month. Build it with `stet build demo/main
 | `set_recall_limit(limit)` | Changes the limit, and keeps the history. |
 | `cutoff()`, `floor()`, `policy()`, `recent_periods()`, `open_period_recalls()`, `get(id)`, `item_count()`, `fast_bytes`, `slow_bytes`, `total_bytes()` | Read the state. |
 
-A report that can't be right, such as the recall of a fast item, fails with a `Refusal`. To keep a tenant across a restart, save `bytes.encode(tenant)`, and read it with `bytes.try_decode<Tenant<Text>>(saved)`. What an earlier version saved reads back too, but that version can't read what this one saves.
+A report that can't be right, such as the recall of a fast item, fails with a `Refusal`. To keep a tenant across a restart, save `bytes.encode(tenant)`, and read it with `bytes.try_decode<Tenant<Text>>(saved)`. What an earlier version saved reads back too, but that version may not be able to read what this one saves.
 
 **Only the latest close can be retried, and only with its original time.** A close with exactly that time is a *repeat*. It changes nothing and returns that close's period again, and what you've reported since stays in the open period. Any other time, earlier or later, closes another period, which uses up the warm-up and the window and can shorten the cutoff. So keep the time for a retry, and don't read the clock again.
 
@@ -208,8 +208,8 @@ These are proved of the calls that you make on a `Tenant`.
 - They suppose that memory doesn't run out.
 
 ### Only tested
-- A tenant that an earlier version saved still reads back, with the right cutoffs counted as tried.
-- A program with no floors gets the answers that it did before there were floors.
+- A tenant that an earlier version saved still reads back, with the right cutoffs counted as tried. Its latest close can be repeated, if that had a time.
+- A program with no floors gets the answers that it did before there were floors, apart from repeats and pauses.
 - A count can reach 2^63 - 1 before it panics.
 - Closes stay quick with a long window, whichever periods are busy.
 - The settings for a monthly report and for other cycles.

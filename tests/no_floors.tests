@@ -63,3 +63,10 @@ test "a tenant that was saved inside a caller's own record reads back too" {
   saved = try codec.from_hex(saved_in_host.join(""))
   expect bytes.try_decode<Host>(saved) == Host { tenants: [tenant] }
 }
+
+test "the latest close that an earlier version made can be repeated" {
+  saved = try codec.from_hex(saved_in_host.join(""))
+  host = try bytes.try_decode<Host>(saved)
+  var tenant = copy host.tenants[0]
+  expect tenant.close_period(hour(1)).recalls_by_cutoff == [1, 0] and tenant == host.tenants[0]
+}
