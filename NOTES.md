@@ -4,22 +4,15 @@
 None.
 
 ## Rules that must always hold
-1. An item that I've pinned is never proposed.
-2. An item that I've used more recently than the cutoff is never proposed, even if a request to free space then falls short.
+1. An item is never proposed if I've pinned it, if I've used it more recently than the cutoff, or if it's smaller than the floor in force. That holds even if a request to free space then falls short.
+2. Nothing is proposed while the open period's reported recalls are over my limit.
 3. A period that breaks my recall limit never shortens the cutoff and never lowers the floor.
 4. My fast and slow bytes always add up to the exact total of my items.
-5. The pair that a close chooses is from my policy, has been tried, and would have kept my limit as my policy asks. No other allowed pair had larger savings at that close.
+5. The pair in force is one of my policy's and has been tried, and there's none during the warm-up, even if my tenant was read from damaged data. At the close that chose it, it would have kept my limit as my policy asks, and no other allowed pair had larger savings.
 6. The recalls and the space that I'm shown for each pair are exact. For the recalls, each item's uses have to arrive in order.
-7. A report that's refused changes nothing.
-8. The pair in force is one of my policy's, and there's none during the warm-up, even if my tenant was read from damaged data.
+7. When I ask to free space, the items come longest idle first, each once, and without the last of them the amount wouldn't be reached. The bytes to be freed are exactly the sum of their sizes, and the shortfall is exact.
+8. A refused report changes nothing, and nor does a request to free space, or a repeat of my latest close, whatever I've reported since.
 9. A tenant that I've saved, in this version or an earlier one, reads back with nothing lost.
-10. The pair in force has always been tried.
-11. An item that's smaller than the floor in force is never proposed, even if a request to free space then falls short.
-12. When I ask to free space, the bytes to be freed are exactly the sum of the proposed items' sizes, each item once, and the shortfall is exact.
-13. Those items come longest idle first, and without the last of them, the amount wouldn't be reached.
-14. Asking to free space changes nothing in my tenant.
-15. Repeating my latest close changes nothing, whatever I've reported since.
-16. Nothing is proposed while the open period's reported recalls are over my limit.
 
 ## Other rules
 - The limit counts one tenant's recalls in one period, whatever their sizes.
