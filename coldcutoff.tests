@@ -1,9 +1,9 @@
 import bytes
 import codec
+import ./tests/tenants { restarted }
+import ./tests/times { hour }
 
 const policy = Policy { cutoffs: [1h, 2h, 4h], recall_limit: 0, window: 1, warm_up: 1 }
-
-fn hour(n: Int) -> Moment { Moment.epoch() + n * 1h }
 
 // Has "a" of 100 bytes and "b" of 20, both last used at hour 0.
 fn two_items() -> Tenant<Text> {
@@ -249,7 +249,7 @@ fn tenant_with_floors() -> Tenant<Text> {
 
 test "a tenant that's saved in the middle of a period reads back the same" {
   tenant = each(busy_tenant(), tenant_with_floors())
-  expect bytes.try_decode<Tenant<Text>>(bytes.encode(tenant)) == tenant
+  expect restarted(tenant) == tenant
 }
 
 // The first version gave this a cutoff, and then no field had its default, so none can be lost

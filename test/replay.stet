@@ -3,6 +3,7 @@
 
 import coldcutoff { Policy, Tenant }
 import random
+import /tests/times { hour }
 
 const policy = Policy {
   cutoffs: List.filled_by(255, i => (i + 1) * 1h),
@@ -19,8 +20,6 @@ const time_limit = 15s
 // What's used in a busy period: one item that counts against every pair, one of any age and size,
 // or one for each floor, so that each has its own shortest cutoff.
 type Load = oldest | scattered | stepped
-
-fn hour(n: Int) -> Moment { Moment.epoch() + n * 1h }
 
 fn main() {
   one_busy_period()

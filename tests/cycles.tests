@@ -2,8 +2,8 @@
 
 import coldcutoff { Policy, Tenant }
 import ./storage
+import ./times { day }
 
-const day = 24h
 const policy = Policy { cutoffs: [day, 7 * day, 14 * day, 45 * day], recall_limit: 10 }
 const start = Moment.from_seconds(1_735_689_600)  // This is the start of 1 January 2025.
 

@@ -1,13 +1,12 @@
 // Checks the size floors. Lists are in a plan's order: (1h, 0), (6h, 0), (1h, 100), (6h, 100).
 
-import bytes
 import coldcutoff { Floors, Policy, Tenant }
+import ./tenants { close_for_recalls, moves, pair, restarted, savings, tried }
+import ./times { hour }
 
 const policy = Policy { cutoffs: [1h, 6h], floors: [0, 100], recall_limit: 0, warm_up: 1 }
 
-fn hour(n: Int) -> Moment { Moment.epoch() + n * 1h }
-
-fn three_items(settings: Policy = policy) -> Tenant<Text> {
+fn one_large_two_small(settings: Policy = policy) -> Tenant<Text> {
   var tenant = Tenant<Text>.new(settings)
   tenant.add("A", 1000, hour(-2))
   tenant.add("B", 50, hour(-10))
@@ -20,29 +19,6 @@ fn access_c(edit tenant: Tenant<Text>) {
   tenant.close_period(hour(0))
   expect pair(tenant) is none
   tenant.record_access("C", hour(0) + 30m)
-}
-
-// Closes a period at this hour, and returns each pair's recalls.
-fn close(edit tenant: Tenant<Text>, at: Int) -> ignorable List<Int> {
-  tenant.close_period(hour(at)).recalls_by_pair()
-}
-
-// The pair in force, which a plan has to agree on.
-fn pair(tenant: Tenant<Text>) -> (Duration, Int)? {
-  plan = tenant.plan(hour(0))
-  expect plan.cutoff == tenant.cutoff() and plan.floor() == tenant.floor()
-  expect (tenant.cutoff() is none) == (tenant.floor() is none)
-  (try tenant.cutoff(), try tenant.floor())
-}
-
-fn moves(tenant: Tenant<Text>, at: Int) -> List<Text> { tenant.plan(hour(at)).moves.sorted() }
-
-fn tried(tenant: Tenant<Text>) -> List<Bool> {
-  tenant.plan(hour(1)).alternatives.map(other => other.is_tried)
-}
-
-fn savings(tenant: Tenant<Text>, at: Int) -> List<Int> {
-  tenant.plan(hour(at)).alternatives.map(other => other.saved_bytes)
 }
 
 test "floors have to be rising and not negative, and there has to be one" {
@@ -58,7 +34,7 @@ test "the only floor is 0 by default" {
 }
 
 test "a use counts against the floors that covered its item, in each recent period too" {
-  var tenant = three_items()
+  var tenant = one_large_two_small()
   access_c(edit tenant)
   tenant.record_access("A", hour(1))
   tenant.record_access("B", hour(1))
@@ -69,7 +45,7 @@ test "a use counts against the floors that covered its item, in each recent peri
 }
 
 test "a small item's recall counts against every floor, but its next use doesn't" {
-  var tenant = three_items()
+  var tenant = one_large_two_small()
   tenant.record_move("B")
   tenant.record_recall("B", hour(0))
   tenant.record_access("B", hour(1))
@@ -77,14 +53,14 @@ test "a small item's recall counts against every floor, but its next use doesn't
 }
 
 test "a use of an item that no floor covers counts against nothing, but is still its last use" {
-  var tenant = three_items(Policy { ..policy, floors: [11, 100] })
+  var tenant = one_large_two_small(Policy { ..policy, floors: [11, 100] })
   access_c(edit tenant)
   expect tenant.close_period(hour(1)).recalls_by_pair() == [0, 0, 0, 0]
   expect tenant.get("C")?.last_used == hour(0) + 30m
 }
 
 test "a plan shows each pair, going only by the items that its floor covers" {
-  var tenant = three_items()
+  var tenant = one_large_two_small()
   access_c(edit tenant)
   tenant.close_period(hour(1))
 
@@ -97,7 +73,7 @@ test "a plan shows each pair, going only by the items that its floor covers" {
 }
 
 test "a period tries what was covered when it began, whatever is resized or moved during it" {
-  var tenant = three_items()
+  var tenant = one_large_two_small()
   tenant.close_period(hour(0))
   tenant.resize("A", 1)
   if each(false, true) { tenant.resize("B", 100) }
@@ -107,7 +83,7 @@ test "a period tries what was covered when it began, whatever is resized or move
 }
 
 test "a small item that's already slow counts for every floor" {
-  var tenant = three_items()
+  var tenant = one_large_two_small()
   tenant.record_move("B")
   access_c(edit tenant)
   tenant.close_period(hour(1))
@@ -118,17 +94,11 @@ test "a small item that's already slow counts for every floor" {
 
 test "a floor lets a large item move sooner, with or without restarts" {
   restarts = each(false, true)
-  var tenant = three_items()
+  var tenant = one_large_two_small()
   access_c(edit tenant)
-  if restarts {
-    tenant = try bytes.try_decode<Tenant<Text>>(bytes.encode(tenant))
-  }
-
-  expect close(edit tenant, 1) == [1, 0, 0, 0]
-  if restarts {
-    tenant = try bytes.try_decode<Tenant<Text>>(bytes.encode(tenant))
-  }
-
+  if restarts { tenant = restarted(tenant) }
+  expect close_for_recalls(edit tenant, 1) == [1, 0, 0, 0]
+  if restarts { tenant = restarted(tenant) }
   expect pair(tenant) == (1h, 100) and moves(tenant, 1) == ["A"]
   expect savings(tenant, 1) == [1050, 50, 1000, 0] and tried(tenant) == [true, true, true, false]
 
@@ -140,11 +110,11 @@ test "a floor lets a large item move sooner, with or without restarts" {
 
 test "the pair that saves the most is chosen, and a tie goes to the shorter cutoff" {
   (size, chosen, proposed) = each((50, (1h, 100), "A"), (51, (6h, 0), "B D"))
-  var tenant = three_items()
+  var tenant = one_large_two_small()
   tenant.resize("A", 100)
   tenant.add("D", size, hour(-10))
   access_c(edit tenant)
-  close(edit tenant, 1)
+  tenant.close_period(hour(1))
   expect savings(tenant, 1) == [150 + size, 50 + size, 100, 0]
   expect pair(tenant) == chosen and moves(tenant, 1).join(" ") == proposed
 }
@@ -152,9 +122,9 @@ test "the pair that saves the most is chosen, and a tie goes to the shorter cuto
 test "a tie within a cutoff goes to the lower floor, even if nothing is saved" {
   var tenant = Tenant<Text>.new(policy)
   tenant.add("A", 100, hour(-2))
-  close(edit tenant, 0)
+  tenant.close_period(hour(0))
   if each(false, true) { tenant.remove("A") }
-  close(edit tenant, 1)
+  tenant.close_period(hour(1))
   expect pair(tenant) == (1h, 0)
 }
 
@@ -162,27 +132,27 @@ test "a floor doesn't help if the small item that's used is already slow" {
   (moved, recalls, chosen, proposed) =
     each(("B", [1, 0, 0, 0], (1h, 100), "A"), ("C", [1, 0, 1, 0], (6h, 0), "B"))
 
-  var tenant = three_items()
+  var tenant = one_large_two_small()
   tenant.record_move("{moved}")
   access_c(edit tenant)
-  expect close(edit tenant, 1) == recalls
+  expect close_for_recalls(edit tenant, 1) == recalls
   expect pair(tenant) == chosen and moves(tenant, 1) == [proposed]
 }
 
 test "a resize or a move after a use doesn't change its count" {
-  var tenant = three_items()
+  var tenant = one_large_two_small()
   access_c(edit tenant)
   if each(true, false) { tenant.resize("C", 100) } else { tenant.record_move("C") }
-  expect close(edit tenant, 1) == [1, 0, 0, 0]
+  expect close_for_recalls(edit tenant, 1) == [1, 0, 0, 0]
   expect pair(tenant) == (1h, 100)
 }
 
-test "a resize just before a use does" {
-  var tenant = three_items()
-  close(edit tenant, 0)
+test "a resize just before a use changes which floors it counts against" {
+  var tenant = one_large_two_small()
+  tenant.close_period(hour(0))
   tenant.resize("C", 100)
   tenant.record_access("C", hour(0) + 30m)
-  expect close(edit tenant, 1) == [1, 0, 1, 0]
+  expect close_for_recalls(edit tenant, 1) == [1, 0, 1, 0]
   expect pair(tenant) == (6h, 0)
 }
 
@@ -190,39 +160,39 @@ test "a rewrite only counts if its access is reported before it's emptied" {
   (is_access_first, recalls) = each((true, [1, 0]), (false, [0, 0]))
   var tenant = Tenant<Text>.new(Policy { ..policy, floors: [100] })
   tenant.add("A", 1000, hour(-2))
-  close(edit tenant, 0)
+  tenant.close_period(hour(0))
   if is_access_first { tenant.record_access("A", hour(0) + 30m) }
   tenant.resize("A", 0)
   if not is_access_first { tenant.record_access("A", hour(0) + 30m) }
   tenant.resize("A", 1000)
-  expect close(edit tenant, 1) == recalls
+  expect close_for_recalls(edit tenant, 1) == recalls
 }
 
 test "a period that breaks the limit holds a floor that the savings would lower" {
-  var tenant = three_items(Policy { ..policy, window: 1 })
+  var tenant = one_large_two_small(Policy { ..policy, window: 1 })
   access_c(edit tenant)
-  close(edit tenant, 1)
+  tenant.close_period(hour(1))
   tenant.record_move("C")
   tenant.record_recall("C", hour(1) + 15m)
 
   period = tenant.close_period(hour(2))
   expect period.broke_limit and period.recalls_by_pair() == [0, 0, 0, 0]
   expect pair(tenant) == (1h, 100) and savings(tenant, 2) == [1050, 50, 1000, 0]
-  close(edit tenant, 3)
+  tenant.close_period(hour(3))
   expect pair(tenant) == (1h, 0)
 }
 
 test "a period that breaks the limit gives no pair, rather than a lower floor" {
-  var tenant = three_items()
+  var tenant = one_large_two_small()
   access_c(edit tenant)
-  close(edit tenant, 1)
+  tenant.close_period(hour(1))
   tenant.record_move("A")
   tenant.record_recall("A", hour(1) + 30m)
 
   period = tenant.close_period(hour(2))
   expect period.broke_limit and period.recalls_by_pair() == [1, 0, 1, 0]
   expect pair(tenant) is none
-  close(edit tenant, 3)
+  tenant.close_period(hour(3))
   expect pair(tenant) == (6h, 0)
 }
 
@@ -231,11 +201,11 @@ test "a floor that covers nothing isn't tried" {
   tenant.add("B", 50, hour(-10))
   for at in 0..=2 {
     if at == 2 { tenant.resize("B", 100) }
-    close(edit tenant, at)
+    tenant.close_period(hour(at))
     expect pair(tenant) is none
   }
 
-  close(edit tenant, 3)
+  tenant.close_period(hour(3))
   expect pair(tenant) == (1h, 100)
 }
 
@@ -244,7 +214,7 @@ test "a floor and a pair's savings can be as large as an Int" {
   var tenant = Tenant<Text>.new(Policy { ..policy, floors: [1, most] })
   tenant.add("A", most, hour(-2))
   tenant.add("empty", 0, hour(-2))
-  for at in 0..=1 { close(edit tenant, at) }
+  for at in 0..=1 { tenant.close_period(hour(at)) }
   expect savings(tenant, 1) == [most, 0, most, 0]
   expect pair(tenant) == (1h, 1) and moves(tenant, 1) == ["A"]
 }

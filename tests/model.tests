@@ -5,6 +5,7 @@
 import bytes { encode }
 import coldcutoff { Alternative, Policy, Tenant }
 import random
+import ./times { hour }
 
 // The model's times are in hours.
 const cutoffs = [1, 2, 5, 9]
@@ -143,8 +144,6 @@ fn Model.entries_to_free(self, amount: Int) -> List<Entry> {
 
   taken
 }
-
-fn hour(n: Int) -> Moment { Moment.epoch() + n * 1h }
 
 fn random_floors(edit rng: random.Rng) -> List<Int> {
   var shuffled = copy sizes[..]

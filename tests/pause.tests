@@ -1,15 +1,14 @@
 // Checks that nothing is proposed while the open period's reported recalls are over the limit.
 
-import bytes
 import coldcutoff { FreeingPlan, Policy, Tenant }
 import ./storage
+import ./tenants { moves, restarted }
+import ./times { hour }
 
 const policy = Policy { cutoffs: [1h, 6h], recall_limit: 1, warm_up: 1 }
 
-fn hour(n: Int) -> Moment { Moment.epoch() + n * 1h }
-
 // Has the cutoff of 1 hour in force, from a close at 1.
-fn three_items() -> Tenant<Text> {
+fn tenant_with_no_recalls() -> Tenant<Text> {
   var tenant = Tenant<Text>.new(policy)
   tenant.add("A", 100, hour(-2))
   tenant.add("B", 100, hour(-2))
@@ -20,7 +19,7 @@ fn three_items() -> Tenant<Text> {
 }
 
 fn tenant_at_limit() -> Tenant<Text> {
-  var tenant = three_items()
+  var tenant = tenant_with_no_recalls()
   tenant.record_move("A")
   tenant.record_move("B")
   tenant.record_recall("A", hour(2))
@@ -33,19 +32,14 @@ fn tenant_over_limit() -> Tenant<Text> {
   tenant
 }
 
-fn moves(tenant: Tenant<Text>) -> List<Text> { tenant.plan(hour(4)).moves.sorted() }
-
 test "plans go on while the recalls only reach the limit" {
   tenant = tenant_at_limit()
-  expect tenant.open_period_recalls() == 1 and moves(tenant) == ["A", "C"]
+  expect tenant.open_period_recalls() == 1 and moves(tenant, 4) == ["A", "C"]
 }
 
 test "nothing is proposed once they pass it, even after a restart or a repeated close" {
   var tenant = tenant_over_limit()
-  if each(false, true) {
-    tenant = bytes.try_decode<Tenant<Text>>(bytes.encode(tenant)) else panic("it reads back")
-  }
-
+  if each(false, true) { tenant = restarted(tenant) }
   if each(false, true) { tenant.close_period(hour(1)) }
 
   plan = tenant.plan(hour(4))
@@ -62,20 +56,20 @@ test "nothing is proposed once they pass it, even after a restart or a repeated 
 test "a new limit ends or starts the pause at once, and a close ends it" {
   var tenant = tenant_over_limit()
   tenant.set_recall_limit(2)
-  expect moves(tenant) == ["A", "B", "C"]
+  expect moves(tenant, 4) == ["A", "B", "C"]
   tenant.set_recall_limit(1)
-  expect moves(tenant).is_empty()
+  expect moves(tenant, 4).is_empty()
 
   period = tenant.close_period(hour(4))
   expect period.broke_limit and period.recalls_by_cutoff == [2, 0] and tenant.cutoff() == 6h
-  expect tenant.open_period_recalls() == 0 and moves(tenant) == ["C"]
+  expect tenant.open_period_recalls() == 0 and moves(tenant, 4) == ["C"]
 }
 
 test "uses that only would have been recalls don't start a pause" {
-  var tenant = three_items()
+  var tenant = tenant_with_no_recalls()
   tenant.record_access("A", hour(2))
   tenant.record_access("B", hour(3))
-  expect tenant.open_period_recalls() == 0 and moves(tenant) == ["A", "B", "C"]
+  expect tenant.open_period_recalls() == 0 and moves(tenant, 4) == ["A", "B", "C"]
 }
 
 test "with hourly plans, items that begin to be read every 3 hours are only recalled once" {

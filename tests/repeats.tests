@@ -3,11 +3,10 @@
 import bytes
 import coldcutoff { Period, Policy, Tenant }
 import ./storage
+import ./tenants { restarted }
+import ./times { day, hour }
 
 const policy = Policy { cutoffs: [1h, 6h], recall_limit: 0, warm_up: 1 }
-const day = 24h
-
-fn hour(n: Int) -> Moment { Moment.epoch() + n * 1h }
 
 test "repeating a close that broke the limit keeps its longer cutoff, even after a restart" {
   var tenant = Tenant<Text>.new(Policy { ..policy, percentile: 50 })
@@ -20,10 +19,7 @@ test "repeating a close that broke the limit keeps its longer cutoff, even after
 
   broken = Period { recalls: 1, broke_limit: true, recalls_by_cutoff: [1, 0] }
   expect tenant.close_period(hour(2)) == broken and tenant.cutoff() == 6h
-  if each(false, true) {
-    tenant = bytes.try_decode<Tenant<Text>>(bytes.encode(tenant)) else panic("it reads back")
-  }
-
+  if each(false, true) { tenant = restarted(tenant) }
   expect tenant.close_period(hour(2)) == broken
   expect tenant.cutoff() == 6h and tenant.recent_periods().size == 3
   tenant.close_period(hour(2) + 1us)

@@ -3,23 +3,11 @@
 import bytes { Bytes }
 import codec
 import coldcutoff { Policy, Tenant }
-
-const day = 24h
-
-fn hour(n: Int) -> Moment { Moment.epoch() + n * 1h }
+import ./tenants { close_for_cutoff, restarted, tried }
+import ./times { day, hour }
 
 fn new_tenant(cutoffs: [Duration]) -> Tenant<Text> {
   Tenant<Text>.new(Policy { cutoffs, recall_limit: 0, warm_up: 1 })
-}
-
-// Closes a period at this hour, and returns the new cutoff.
-fn close(edit tenant: Tenant<Text>, at: Int) -> Duration? {
-  tenant.close_period(hour(at))
-  tenant.cutoff()
-}
-
-fn tried(tenant: Tenant<Text>) -> List<Bool> {
-  tenant.plan(hour(100)).alternatives.map(other => other.is_tried)
 }
 
 test "new files don't move under a cutoff that only looks safe because none had reached it" {
@@ -44,9 +32,9 @@ test "new files don't move under a cutoff that only looks safe because none had 
 test "the first period tries nothing, and the second tries what an item had reached by then" {
   var tenant = new_tenant([1h, 6h, 24h])
   tenant.add("a", 100, hour(-10))
-  expect close(edit tenant, 1) is none
+  expect close_for_cutoff(edit tenant, 1) is none
   expect tried(tenant) == [false, false, false]
-  expect close(edit tenant, 2) == 1h
+  expect close_for_cutoff(edit tenant, 2) == 1h
 
   plan = tenant.plan(hour(2))
   expect plan.moves == ["a"]
@@ -57,18 +45,18 @@ test "the first period tries nothing, and the second tries what an item had reac
 test "a period still tries a cutoff after a restart, and it stays tried without its item" {
   var tenant = new_tenant([6h])
   tenant.add("a", 100, hour(0))
-  expect close(edit tenant, 6) is none
-  tenant = try bytes.try_decode<Tenant<Text>>(bytes.encode(tenant))
-  expect close(edit tenant, 7) == 6h
+  expect close_for_cutoff(edit tenant, 6) is none
+  tenant = restarted(tenant)
+  expect close_for_cutoff(edit tenant, 7) == 6h
   tenant.remove("a")
-  for at in [8, 9] { expect close(edit tenant, at) == 6h }
+  for at in [8, 9] { expect close_for_cutoff(edit tenant, at) == 6h }
 }
 
 test "a period that begins just before an item reaches a cutoff doesn't try it" {
   var tenant = new_tenant([6h])
   tenant.add("a", 100, hour(0))
   tenant.close_period(hour(6) - each(1s, 1us))
-  expect close(edit tenant, 7) is none
+  expect close_for_cutoff(edit tenant, 7) is none
 }
 
 test "a slow item tries a cutoff, but not in a period that began while it was pinned" {
@@ -76,25 +64,25 @@ test "a slow item tries a cutoff, but not in a period that began while it was pi
   tenant.add("a", 100, hour(0))
   tenant.pin("a", hour(8))
   tenant.record_move("a")
-  for at in [10, 20] { expect close(edit tenant, at) is none }
+  for at in [10, 20] { expect close_for_cutoff(edit tenant, at) is none }
   tenant.unpin("a")
-  expect close(edit tenant, 30) is none
-  expect close(edit tenant, 40) == 6h
+  expect close_for_cutoff(edit tenant, 30) is none
+  expect close_for_cutoff(edit tenant, 40) == 6h
 }
 
 test "an old item that's added during a period only counts from the next" {
   var tenant = new_tenant([6h])
-  for at in [10, 20] { expect close(edit tenant, at) is none }
+  for at in [10, 20] { expect close_for_cutoff(edit tenant, at) is none }
   tenant.add("a", 100, hour(0))
-  expect close(edit tenant, 30) is none
-  expect close(edit tenant, 40) == 6h
+  expect close_for_cutoff(edit tenant, 30) is none
+  expect close_for_cutoff(edit tenant, 40) == 6h
 }
 
 test "a period that ends earlier than it began closes as usual, but tries nothing" {
   var tenant = new_tenant([6h])
   tenant.add("a", 100, hour(0))
-  for at in [10, 10, 5, 7] { expect close(edit tenant, at) is none }
-  expect close(edit tenant, 8) == 6h
+  for at in [10, 10, 5, 7] { expect close_for_cutoff(edit tenant, at) is none }
+  expect close_for_cutoff(edit tenant, 8) == 6h
   expect tenant.recent_periods().size == 4
 }
 
@@ -102,11 +90,11 @@ test "a cutoff that fails gives way to none, until a longer one has been tried" 
   var tenant = new_tenant([1h, 6h])
   tenant.add("a", 100, hour(0))
   tenant.add("b", 100, hour(0))
-  expect close(edit tenant, 1) is none
-  expect close(edit tenant, 2) == 1h
+  expect close_for_cutoff(edit tenant, 1) is none
+  expect close_for_cutoff(edit tenant, 2) == 1h
   tenant.record_access("b", hour(2) + 30m)
-  for at in [3, 6] { expect close(edit tenant, at) is none }
-  expect close(edit tenant, 7) == 6h
+  for at in [3, 6] { expect close_for_cutoff(edit tenant, at) is none }
+  expect close_for_cutoff(edit tenant, 7) == 6h
 }
 
 // These three were saved by the last version whose closes had no time, so don't write them afresh.
@@ -146,18 +134,15 @@ test "an earlier version's cutoff and the shorter ones count as tried, and its p
     read_saved<Tenant<Text>>(saved_with_cutoff),
     copy read_saved<Host>(saved_in_host).tenants[0],
   )
-  if each(false, true) {
-    tenant = try bytes.try_decode<Tenant<Text>>(bytes.encode(tenant))
-  }
-
+  if each(false, true) { tenant = restarted(tenant) }
   expect tenant.get("a")?.last_used == hour(0) and tenant.get("b")?.last_used == hour(4)
   expect tenant.recent_periods().map(period => period.recalls_by_cutoff) == [[1, 0, 0]]
   expect tenant.cutoff() == 6h and tried(tenant) == [true, true, false]
   expect tenant.floor() == 0 and tenant.policy().floors == [0]
 
-  expect close(edit tenant, 30) == 6h
+  expect close_for_cutoff(edit tenant, 30) == 6h
   expect tried(tenant) == [true, true, false]
-  expect close(edit tenant, 31) == 6h
+  expect close_for_cutoff(edit tenant, 31) == 6h
   expect tried(tenant) == [true, true, true]
 }
 
@@ -165,8 +150,8 @@ test "an earlier version's cutoff stays tried after it's given up" {
   var tenant = read_saved<Tenant<Text>>(saved_with_cutoff)
   tenant.record_access("a", hour(30))
   tenant.record_access("b", hour(30))
-  expect close(edit tenant, 30) is none
-  expect close(edit tenant, 31) is none
+  expect close_for_cutoff(edit tenant, 30) is none
+  expect close_for_cutoff(edit tenant, 31) is none
   expect tried(tenant) == [true, true, false]
 }
 
@@ -174,8 +159,8 @@ test "an earlier version's tenant with no cutoff has tried none" {
   var tenant = read_saved<Tenant<Text>>(saved_without_cutoff)
   expect tenant.cutoff() is none and tried(tenant) == [false, false, false]
   tenant.set_recall_limit(1)
-  expect close(edit tenant, 30) is none
-  expect close(edit tenant, 31) == 1h
+  expect close_for_cutoff(edit tenant, 30) is none
+  expect close_for_cutoff(edit tenant, 31) == 1h
 }
 
 test "an earlier version's next close is never a repeat, but it can be repeated" {
