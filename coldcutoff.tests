@@ -1,5 +1,5 @@
 import bytes
-import codec
+import ./tests/old_saves { first_version, read_tenant }
 import ./tests/tenants { restarted }
 import ./tests/times { hour }
 
@@ -269,21 +269,9 @@ fn seasoned_tenant() -> Tenant<Text> {
   tenant
 }
 
-// Users hold bytes like these, so don't write them afresh to make the test pass.
-fn first_version_tenant() -> Tenant<Text> {
-  hex = concat([
-    "84f609e34c6951d65264416184b5b517b9a9e258e918641c00ecba8302e0c02d2f416284b5b517b9a9e258e9",
-    "14001c00ecba8302c03b001864860b04bf348654c484429a7de2a103c48410d20ee202004302000085af16fb",
-    "7f08a968ba69ea03021832eb0300a493d600000000004827ad0100000000904e5a030000000182c50268ba44",
-    "00010000eb0300a493d600000000004827ad0100000000904e5a03000000011b00a493d60114",
-  ])
-
-  saved = codec.from_hex(hex) else panic("the sample is hex")
-  bytes.try_decode<Tenant<Text>>(saved) else panic("a saved tenant reads back")
-}
-
+// This reads private fields, so it can't be with the others in tests/upgrading.tests.
 test "a tenant that the first version saved still reads back" {
-  tenant = first_version_tenant()
+  tenant = read_tenant(first_version)
   same = seasoned_tenant()
   expect tenant == Tenant { ..same, tuner: tenant.tuner }
   expect tenant.policy() == same.policy() and tenant.recent_periods() == same.recent_periods()
@@ -295,7 +283,7 @@ test "a tenant that the first version saved still reads back" {
 
 test "damaged data is refused, or else gives a tenant that works and adds up" {
   saved = bytes.encode(
-    each(busy_tenant(), seasoned_tenant(), first_version_tenant(), tenant_with_floors())
+    each(busy_tenant(), seasoned_tenant(), read_tenant(first_version), tenant_with_floors())
   )
   for position in 0..saved.size {
     for bit in 0..8 {

@@ -1,7 +1,5 @@
 // Checks that a cutoff is only chosen once a period has tried it.
 
-import bytes { Bytes }
-import codec
 import coldcutoff { Policy, Tenant }
 import ./tenants { close_for_cutoff, restarted, tried }
 import ./times { day, hour }
@@ -95,79 +93,4 @@ test "a cutoff that fails gives way to none, until a longer one has been tried" 
   tenant.record_access("b", hour(2) + 30m)
   for at in [3, 6] { expect close_for_cutoff(edit tenant, at) is none }
   expect close_for_cutoff(edit tenant, 7) == 6h
-}
-
-// These three were saved by the last version whose closes had no time, so don't write them afresh.
-// With cutoffs of 1, 6 and 24 hours, it added "a" and "b" at 0, had "b" accessed at 4, and closed.
-const saved_with_cutoff = [
-  "84f609e34c6951d65264416184b5b517b9a9e258e9186400e0c03b00416284b5b517b9a9e258e918641c00904e5a",
-  "03e0c03b0000860b04bf348654c484429a7de2a103c48410d20ee200004301000085af16fb7f08a968ba69ea181e",
-  "001864eb0300a493d60000000000d87507050000000060d71d140000000182c50268ba4400000000eb0300a493d6",
-  "0000000000d87507050000000060d71d14000000001c00d87507050118c8",
-]
-
-// The same tenant, inside a Host.
-const saved_in_host = [
-  "81e79ba104f609e34c6951d65264416184b5b517b9a9e258e9186400e0c03b00416284b5b517b9a9e258e918641c",
-  "00904e5a03e0c03b0000860b04bf348654c484429a7de2a103c48410d20ee200004301000085af16fb7f08a968ba",
-  "69ea181e001864eb0300a493d60000000000d87507050000000060d71d140000000182c50268ba4400000000eb03",
-  "00a493d60000000000d87507050000000060d71d14000000001c00d87507050118c8",
-]
-
-// It then had "b" accessed at 28, and closed again.
-const saved_without_cutoff = [
-  "84f609e34c6951d65264416184b5b517b9a9e258e9186400e0c03b00416284b5b517b9a9e258e918641c00f02578",
-  "17e0c03b0000860b04bf348654c484429a7de2a203c48410d20ee200004301000000004301010185af16fb7f08a9",
-  "68ba69ea181e001864eb0300a493d60000000000d87507050000000060d71d140000000182c50268ba4400000000",
-  "eb0300a493d60000000000d87507050000000060d71d1400000000e00218c8",
-]
-
-data Host is Bytes { tenants: List<Tenant<Text>> }
-
-fn read_saved<T: Bytes<bytes.Anywhere> + Owned>(lines: [Str]) -> T {
-  saved = codec.from_hex(lines.join("")) else panic("the sample is hex")
-  bytes.try_decode<T>(saved) else panic("the sample reads back")
-}
-
-test "an earlier version's cutoff and the shorter ones count as tried, and its period tries none" {
-  var tenant = each(
-    read_saved<Tenant<Text>>(saved_with_cutoff),
-    copy read_saved<Host>(saved_in_host).tenants[0],
-  )
-  if each(false, true) { tenant = restarted(tenant) }
-  expect tenant.get("a")?.last_used == hour(0) and tenant.get("b")?.last_used == hour(4)
-  expect tenant.recent_periods().map(period => period.recalls_by_cutoff) == [[1, 0, 0]]
-  expect tenant.cutoff() == 6h and tried(tenant) == [true, true, false]
-  expect tenant.floor() == 0 and tenant.policy().floors == [0]
-
-  expect close_for_cutoff(edit tenant, 30) == 6h
-  expect tried(tenant) == [true, true, false]
-  expect close_for_cutoff(edit tenant, 31) == 6h
-  expect tried(tenant) == [true, true, true]
-}
-
-test "an earlier version's cutoff stays tried after it's given up" {
-  var tenant = read_saved<Tenant<Text>>(saved_with_cutoff)
-  tenant.record_access("a", hour(30))
-  tenant.record_access("b", hour(30))
-  expect close_for_cutoff(edit tenant, 30) is none
-  expect close_for_cutoff(edit tenant, 31) is none
-  expect tried(tenant) == [true, true, false]
-}
-
-test "an earlier version's tenant with no cutoff has tried none" {
-  var tenant = read_saved<Tenant<Text>>(saved_without_cutoff)
-  expect tenant.cutoff() is none and tried(tenant) == [false, false, false]
-  tenant.set_recall_limit(1)
-  expect close_for_cutoff(edit tenant, 30) is none
-  expect close_for_cutoff(edit tenant, 31) == 1h
-}
-
-test "an earlier version's next close is never a repeat, but it can be repeated" {
-  var tenant = read_saved<Tenant<Text>>(saved_with_cutoff)
-  at = each(0, 4, 30)
-  for _ in 0..2 {
-    expect tenant.close_period(hour(at)).recalls_by_cutoff == [0, 0, 0]
-    expect tenant.recent_periods().size == 2
-  }
 }
