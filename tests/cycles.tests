@@ -73,3 +73,35 @@ test "the settings for any other cycle keep the limit" (hours: CycleHours, offse
   last_used = if knows_last_use { start + first - hours * 1h } else { start }
   expect days_over_the_limit(settings, reads, 40, last_used) == 0
 }
+
+// Of 100 files, five are read each noon, in turn. So each is idle for 20 days at a time. One more
+// is never read, and so tries the longer cutoff.
+fn breaches_under_steady_load(warm_up: Int, knows_last_use: Bool) -> Int {
+  var tenant = Tenant<Int>.new(Policy { cutoffs: [7 * day, 30 * day], recall_limit: 1, warm_up })
+  for file in 0..100 {
+    first_read = start + (file / 5) * day + 12h
+    tenant.add(file, 1, if knows_last_use { first_read - 20 * day } else { start })
+  }
+
+  tenant.add(100, 1, start)
+
+  var breaches = 0
+  for today in 0..60 {
+    noon = start + today * day + 12h
+    for turn in 0..5 {
+      storage.read_item(edit tenant, (today * 5 + turn) % 100, noon)
+    }
+
+    breaches += Int(tenant.close_period(noon + 12h).broke_limit)
+    storage.carry_out_plan(edit tenant, noon + 12h)
+  }
+
+  expect tenant.cutoff() == 30 * day
+  breaches
+}
+
+test "a steady load keeps the limit, even if the warm-up is short and the files' ages are unknown" {
+  expect breaches_under_steady_load(warm_up: 7, knows_last_use: false) == 0
+  expect breaches_under_steady_load(warm_up: 31, knows_last_use: false) == 0
+  expect breaches_under_steady_load(warm_up: 7, knows_last_use: true) == 0
+}

@@ -2,12 +2,15 @@
 
 import coldcutoff { Tenant }
 
-// Reads the items from 0 to count - 1, and fetches back the slow ones.
+// Reads an item, and fetches it back if it's slow.
+pub fn read_item(edit tenant: Tenant<Int>, id: Int, at: Moment) {
+  if tenant.get(id)?.tier == :slow { tenant.record_recall(id, at) }
+  tenant.record_access(id, at)
+}
+
+// Reads the items from 0 to count - 1.
 pub fn read_items(edit tenant: Tenant<Int>, count: Int, at: Moment) {
-  for id in 0..count {
-    if tenant.get(id)?.tier == :slow { tenant.record_recall(id, at) }
-    tenant.record_access(id, at)
-  }
+  for id in 0..count { read_item(edit tenant, id, at) }
 }
 
 pub fn carry_out_plan(edit tenant: Tenant<Int>, now: Moment) {

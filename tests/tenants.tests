@@ -1,8 +1,15 @@
 // What the tests do to a tenant, and ask of it. An Int for a time is in hours.
 
 import bytes
-import coldcutoff { Tenant }
+import coldcutoff { Policy, Tenant }
 import ./times { hour }
+
+// Holds an item that's old enough to try every cutoff, from the second period on.
+pub fn tenant_with_archive(settings: Policy) -> Tenant<Text> {
+  var tenant = Tenant<Text>.new(settings)
+  tenant.add("archive", 1, hour(-10_000))
+  tenant
+}
 
 // The tenant as it is once it has been saved and read back.
 pub fn restarted(tenant: Tenant<Text>) -> Tenant<Text> {
