@@ -222,6 +222,18 @@ test "a use of a pinned item only counts against cutoffs that it reached before 
   expect tenant.close_period(hour(20)).recalls_by_cutoff == [1, 1, 0]
 }
 
+test "an id that's removed and added again keeps nothing of its old item" {
+  var tenant = Tenant<Text>.new(Policy { cutoffs: [1h, 6h], recall_limit: 0, warm_up: 1 })
+  tenant.add("a", 100, hour(-10))
+  for at in [0, 1] { tenant.close_period(hour(at)) }
+  tenant.record_move("a")
+  tenant.pin("a", hour(1))
+  tenant.remove("a")
+  tenant.add("a", 40, hour(1))
+  expect bytes_of(tenant) == (40, 0, 40)
+  expect not tenant.should_move("a", hour(2) - 1us) and tenant.should_move("a", hour(2))
+}
+
 // Has a slow item, a pinned one, a cutoff, and a use in the open period.
 fn busy_tenant() -> Tenant<Text> {
   var tenant = two_items_after_trial()

@@ -3,7 +3,7 @@
 import bytes
 import coldcutoff { Period, Policy, Tenant }
 import ./storage
-import ./tenants { restarted }
+import ./tenants { close_for_cutoff, moves, restarted, tried }
 import ./times { day, hour }
 
 const policy = Policy { cutoffs: [1h, 6h], recall_limit: 0, warm_up: 1 }
@@ -48,6 +48,33 @@ test "a repeat returns its period as it was, even if the limit has changed since
   period = tenant.close_period(hour(0))
   tenant.set_recall_limit(1)
   expect period.broke_limit and tenant.close_period(hour(0)) == period
+}
+
+test "a repeat doesn't judge the window by a limit that has been lowered since" {
+  var tenant = Tenant<Text>.new(policy)
+  tenant.add("A", 100, hour(-10))
+  for at in [0, 1] { tenant.close_period(hour(at)) }
+  tenant.record_move("A")
+  tenant.record_recall("A", hour(2))
+  tenant.set_recall_limit(1)
+
+  kept = Period { recalls: 1, broke_limit: false, recalls_by_cutoff: [1, 1] }
+  expect tenant.close_period(hour(3)) == kept and tenant.cutoff() == 1h
+  tenant.set_recall_limit(0)
+  expect tenant.close_period(hour(3)) == kept and tenant.cutoff() == 1h
+  expect moves(tenant, 3) == ["A"]
+  expect close_for_cutoff(edit tenant, 4) is none
+}
+
+test "a repeat doesn't change what the open period tries" {
+  var tenant = Tenant<Text>.new(policy)
+  tenant.close_period(hour(0))
+  tenant.add("A", 100, hour(-10))
+  tenant.close_period(hour(0))
+  expect close_for_cutoff(edit tenant, 1) is none
+  expect tried(tenant) == [false, false]
+  expect close_for_cutoff(edit tenant, 2) == 1h
+  expect tried(tenant) == [true, true]
 }
 
 test "a weekly read keeps the limit, and gets the same answers, if each close is sent twice" {
