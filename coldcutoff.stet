@@ -13,7 +13,7 @@ import ./core/freeing
 import ./core/histogram { Histogram }
 import ./core/item as items
 import ./core/plan as planning
-import ./core/tuner as tuning { Beginning, Tuner, recalls_of }
+import ./core/tuner as tuning { Beginning, Pair, Tuner, recalls_of }
 
 pub type Alternative = planning.Alternative
 pub type ByteCount = items.ByteCount
@@ -323,13 +323,15 @@ pub fn Tenant.close_period(edit self, at: Moment) -> ignorable Period {
   }
 
   claim if ends_period {
-    every i, recalls in result.recalls_by_cutoff { recalls == (old @tuner).counted(0, i) }
+    every position, recalls in result.recalls_by_cutoff {
+      recalls == (old @tuner).counted(0, position)
+    }
   }
 
   claim if ends_period {
     every level in 0..@policy().floors.size {
-      every i in 0..@policy().cutoffs.size {
-        recalls_of(result, level, i) == (old @tuner).counted(level, i)
+      every position in 0..@policy().cutoffs.size {
+        recalls_of(result, level, position) == (old @tuner).counted(level, position)
       }
     }
   }
@@ -370,7 +372,7 @@ pub fn Tenant.close_period(edit self, at: Moment) -> ignorable Period {
   }
 
   // The new pair is one that's allowed.
-  claim if @tuner.pair() is some(chosen) {
+  claim if @tuner.pair_index() is some(chosen) {
     (not ends_period or @tuner.allows(chosen.level, chosen.position, result, old @tuner))
       and @cutoff() == @policy().cutoffs[chosen.position]
       and @floor() == @policy().floors[chosen.level]
@@ -380,9 +382,9 @@ pub fn Tenant.close_period(edit self, at: Moment) -> ignorable Period {
 
   // No other that's allowed saves more, or saves as much and should have won the tie.
   claim every level, floor in @policy().floors {
-    every i, cutoff in @policy().cutoffs {
-      if ends_period and @tuner.allows(level, i, result, old @tuner) {
-        @does_as_well_as(cutoff, floor, at)
+    every position, cutoff in @policy().cutoffs {
+      if ends_period and @tuner.allows(level, position, result, old @tuner) {
+        @does_as_well_as(Pair { cutoff, floor }, at)
       }
     }
   }
@@ -400,19 +402,21 @@ pub fn Tenant.close_period(edit self, at: Moment) -> ignorable Period {
   // If the pair in force would have broken the limit, it's given up for a longer cutoff, a higher
   // floor or none, even if the caller moved nothing and so had no recalls.
   claim every level, floor in @policy().floors {
-    every i, cutoff in @policy().cutoffs {
+    every position, cutoff in @policy().cutoffs {
       if ends_period
           and (old self).cutoff() == cutoff
           and (old self).floor() == floor
-          and recalls_of(result, level, i) > @policy().recall_limit {
-        if @cutoff() is some(age) and @floor() is some(size) { age > cutoff or size > floor }
+          and recalls_of(result, level, position) > @policy().recall_limit {
+        if @cutoff() is some(new_cutoff) and @floor() is some(new_floor) {
+          new_cutoff > cutoff or new_floor > floor
+        }
       }
     }
   }
 
   // These two don't go through `allows`, in case that's wrong. The new pair would have kept the
   // limit in this period, and at a percentile of 100, in every recent one.
-  claim if ends_period and @tuner.pair() is some(chosen) {
+  claim if ends_period and @tuner.pair_index() is some(chosen) {
     recalls_of(result, chosen.level, chosen.position) <= @policy().recall_limit
       and (@policy().percentile < 100 or @always_kept_limit(chosen.level, chosen.position))
   }
@@ -421,9 +425,9 @@ pub fn Tenant.close_period(edit self, at: Moment) -> ignorable Period {
   // always kept it is never passed over for one that saves less, or for none.
   claim if ends_period and @tuner.periods_closed >= @policy().warm_up and not result.broke_limit {
     every level, floor in @policy().floors {
-      every i, cutoff in @policy().cutoffs {
-        if @has_tried_pair(cutoff, level) and @always_kept_limit(level, i) {
-          @does_as_well_as(cutoff, floor, at)
+      every position, cutoff in @policy().cutoffs {
+        if @has_tried_pair(cutoff, level) and @always_kept_limit(level, position) {
+          @does_as_well_as(Pair { cutoff, floor }, at)
         }
       }
     }
@@ -437,22 +441,28 @@ pub fn Tenant.close_period(edit self, at: Moment) -> ignorable Period {
   beginning = Beginning { at, idle_age: ages[0], higher_idle_ages: ages[1..] }
   period = @tuner.close_period(beginning, planning.ranking(@items, @policy(), at))
   proof {
-    if @tuner.pair() is some(chosen) {
+    if @tuner.pair_index() is some(chosen) {
       prove every level in 0..chosen.level {
         @policy().floors[level] < @policy().floors[chosen.level]
       }
 
-      prove every i in 0..chosen.position {
-        @policy().cutoffs[i] < @policy().cutoffs[chosen.position]
+      prove every shorter in 0..chosen.position {
+        @policy().cutoffs[shorter] < @policy().cutoffs[chosen.position]
       }
 
       prove recalls_of(period, chosen.level, chosen.position) <= @policy().recall_limit
       prove every level in chosen.level..@policy().floors.size {
-        every i in chosen.position..@policy().cutoffs.size {
-          recalls_of(period, level, i) <= recalls_of(period, chosen.level, chosen.position)
+        every position in chosen.position..@policy().cutoffs.size {
+          recalls_of(period, level, position) <= recalls_of(period, chosen.level, chosen.position)
         }
       } by {
-        histogram.reaching_falls((old @tuner).bands(), chosen.level, chosen.position, level, i)
+        histogram.reaching_falls(
+          (old @tuner).bands(),
+          chosen.level,
+          chosen.position,
+          level,
+          position,
+        )
       }
     }
   }
@@ -502,8 +512,8 @@ pub fn Tenant.plan(self, now: Moment) -> Plan<Id> {
   Plan {
     cutoff: @cutoff(),
     min_bytes: @floor() else 0,
-    moves: if @pair_to_propose_by() is some((cutoff, floor)) {
-      planning.moves(@items, cutoff, floor, now)
+    moves: if @pair_to_propose_by() is some(pair) {
+      planning.moves(@items, pair.cutoff, pair.floor, now)
     } else {
       []
     },
@@ -554,8 +564,8 @@ pub fn Tenant.plan_to_free(self, amount: ByteCount, now: Moment) -> FreeingPlan<
     }
   }
 
-  if @pair_to_propose_by() is some((cutoff, floor)) {
-    freeing.plan(@items, cutoff, floor, amount, now)
+  if @pair_to_propose_by() is some(pair) {
+    freeing.plan(@items, pair.cutoff, pair.floor, amount, now)
   } else {
     FreeingPlan { moves: [], freed_bytes: 0, shortfall: amount }
   }
@@ -576,8 +586,8 @@ pub fn Tenant.should_move(self, id: read Id, now: Moment) -> Bool {
       and @open_period_recalls() <= @policy().recall_limit)
 
   @get(id) is some(item)
-    and @pair_to_propose_by() is some((cutoff, floor))
-    and item.should_move(cutoff, floor, now)
+    and @pair_to_propose_by() is some(pair)
+    and item.should_move(pair.cutoff, pair.floor, now)
 }
 
 // Changes the limit, for the period that's open and those after it. If the open period's recalls
@@ -590,10 +600,10 @@ pub fn Tenant.set_recall_limit(edit self, limit: Count) {
   @tuner.set_recall_limit(limit)
 }
 
-// The cutoff and the floor in force, or none if nothing may be proposed.
-fn Tenant.pair_to_propose_by(self) -> (Duration, Int)? {
+// The pair in force, or none if nothing may be proposed.
+fn Tenant.pair_to_propose_by(self) -> Pair? {
   if @tuner.is_over_limit() { return none }
-  (try @cutoff(), try @floor())
+  Pair { cutoff: try @cutoff(), floor: try @floor() }
 }
 
 fn record_use(edit tuner: Tuner, edit item: Item, at: Moment) {
@@ -635,11 +645,11 @@ pub spec fn Tenant.is_trying(self, cutoff: Duration, end: Moment) -> Bool {
 
 pub spec fn Tenant.has_tried(self, cutoff: Duration) -> Bool { @has_tried_pair(cutoff, 0) }
 
-// Whether there's a pair in force, and this one neither saves more nor wins a tie with it.
-spec fn Tenant.does_as_well_as(self, cutoff: Duration, floor: Int, now: Moment) -> Bool {
-  @cutoff() is some(age)
-    and @floor() is some(size)
-    and planning.does_as_well(age, size, cutoff, floor, @items.values(), now)
+// Whether there's a pair in force, and the other neither saves more nor wins a tie with it.
+spec fn Tenant.does_as_well_as(self, other: Pair, now: Moment) -> Bool {
+  @cutoff() is some(cutoff)
+    and @floor() is some(floor)
+    and planning.does_as_well(Pair { cutoff, floor }, other, @items.values(), now)
 }
 
 // Whether every item that was pinned still is.
@@ -672,11 +682,11 @@ spec fn Tenant.always_kept_limit(self, level: Int, position: Int) -> Bool {
 // used, and by the time of any pin.
 spec fn counted_use(before: Tuner, after: Tuner, item: Item, at: Moment) -> Bool {
   after.policy == before.policy and every level, floor in before.policy.floors {
-    every i, cutoff in before.policy.cutoffs {
+    every position, cutoff in before.policy.cutoffs {
       had_moved = item.is_covered_by(floor)
         and at - item.last_used >= cutoff
         and if item.pinned_since is some(pinned) { pinned - item.last_used >= cutoff }
-      after.counted(level, i) == before.counted(level, i) + Int(had_moved)
+      after.counted(level, position) == before.counted(level, position) + Int(had_moved)
     }
   }
 }

@@ -1,4 +1,4 @@
-// The size floors to choose from. A floor's *level* is its position among them, so the lowest has
+// The size floors to choose from. A floor's *level* is its index among them, so the lowest has
 // level 0.
 
 // In bytes, lowest first.

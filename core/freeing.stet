@@ -11,9 +11,9 @@ pub data FreeingPlan<Id: Owned> {
   shortfall: Int,
 }
 
-// An item that may be proposed. It has the item's position in the map in place of its id, which can
-// be costly to copy and to sort.
-data Candidate { position: Int, last_used: Moment, bytes: ByteCount }
+// An item that may be proposed. It has the item's *slot*, its index in the map, in place of its id,
+// which can be costly to copy and to sort.
+data Candidate { slot: Int, last_used: Moment, bytes: ByteCount }
 
 pub fn plan<Id: Key + Owned + Copy>(
   items: Map<Id, Item>,
@@ -28,13 +28,13 @@ pub fn plan<Id: Key + Owned + Copy>(
   var moves = List<Id>(), freed_bytes = 0
   for turn, candidate in candidates {
     invariant moves.size == turn
-    invariant every i, id in moves { id == items.key_at(candidates[i].position) }
+    invariant every i, id in moves { id == items.key_at(candidates[i].slot) }
     invariant freed_bytes == candidates[..turn].sum(taken => taken.bytes)
     invariant freed_bytes == size_of(moves, items)
     invariant if turn > 0 { freed_bytes - candidates[turn - 1].bytes < amount }
 
     if freed_bytes >= amount { break }
-    moves.push(items.key_at(candidate.position))
+    moves.push(items.key_at(candidate.slot))
     freed_bytes += candidate.bytes
   }
 
@@ -49,14 +49,14 @@ fn candidates_in_order<Id: Key>(
 ) -> List<Candidate> {
   claim never panics
   claim every candidate in result { candidate.is_due(items, cutoff, floor, now) }
-  claim every position in 0..items.size {
-    item = items.value_at(position)
+  claim every slot in 0..items.size {
+    item = items.value_at(slot)
     if item.should_move(cutoff, floor, now) and item.bytes > 0 {
-      any candidate in result { candidate.position == position }
+      any candidate in result { candidate.slot == slot }
     }
   }
 
-  claim result.all_distinct(candidate => candidate.position)
+  claim result.all_distinct(candidate => candidate.slot)
   claim result.sum(candidate => candidate.bytes)
     <= items.values().sum(item => if item.tier is :fast { item.bytes } else { 0 })
   claim result.sorted(
@@ -64,25 +64,25 @@ fn candidates_in_order<Id: Key>(
   )
 
   var candidates = List<Candidate>()
-  for position in 0..items.size {
+  for slot in 0..items.size {
     invariant every candidate in candidates {
-      candidate.position < position and candidate.is_due(items, cutoff, floor, now)
+      candidate.slot < slot and candidate.is_due(items, cutoff, floor, now)
     }
 
-    invariant every done in 0..position {
+    invariant every done in 0..slot {
       other = items.value_at(done)
       if other.should_move(cutoff, floor, now) and other.bytes > 0 {
-        any candidate in candidates { candidate.position == done }
+        any candidate in candidates { candidate.slot == done }
       }
     }
 
-    invariant candidates.all_distinct(candidate => candidate.position)
+    invariant candidates.all_distinct(candidate => candidate.slot)
     invariant candidates.sum(candidate => candidate.bytes)
-      <= items.values()[..position].sum(other => if other.tier is :fast { other.bytes } else { 0 })
+      <= items.values()[..slot].sum(other => if other.tier is :fast { other.bytes } else { 0 })
 
-    item = items.value_at(position)
+    item = items.value_at(slot)
     if item.should_move(cutoff, floor, now) and item.bytes > 0 {
-      candidates.push(Candidate { position, last_used: item.last_used, bytes: item.bytes })
+      candidates.push(Candidate { slot, last_used: item.last_used, bytes: item.bytes })
     }
   }
 
@@ -98,8 +98,8 @@ spec fn Candidate.is_due<Id: Key>(
   floor: Int,
   now: Moment,
 ) -> Bool {
-  if not (0 <= @position < items.size) { return false }
-  item = items.value_at(@position)
+  if not (0 <= @slot < items.size) { return false }
+  item = items.value_at(@slot)
   item.last_used == @last_used
     and item.bytes == @bytes
     and item.should_move(cutoff, floor, now)

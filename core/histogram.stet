@@ -22,7 +22,7 @@ pub Histogram is Bytes
 
 pub fn Histogram.new(take cutoffs: Cutoffs) -> Histogram {
   claim result.cutoffs == old cutoffs and result.total_weight() == 0
-  claim every i in 0..result.cutoffs.size { result.reaching(i) == 0 }
+  claim every position in 0..result.cutoffs.size { result.reaching(position) == 0 }
 
   buckets: List<Weight> = List.filled(cutoffs.size + 1, 0)
   Histogram { cutoffs, buckets }
@@ -30,15 +30,15 @@ pub fn Histogram.new(take cutoffs: Cutoffs) -> Histogram {
 
 pub fn Histogram.add(edit self, age: Duration, weight: Weight) {
   // An age counts toward each cutoff that it reaches, and no other.
-  claim every i, cutoff in @cutoffs {
-    @reaching(i) == (old self).reaching(i) + if age >= cutoff { weight } else { 0 }
+  claim every position, cutoff in @cutoffs {
+    @reaching(position) == (old self).reaching(position) + if age >= cutoff { weight } else { 0 }
   }
 
   @add_to(@bucket_of(age), weight)
 }
 
 pub fn Histogram.bucket_of(self, age: Duration) -> Int {
-  claim every i, cutoff in @cutoffs { (i < result) == (age >= cutoff) }
+  claim every position, cutoff in @cutoffs { (position < result) == (age >= cutoff) }
 
   @cutoffs.partition_point(cutoff => cutoff <= age)
 }
@@ -46,8 +46,9 @@ pub fn Histogram.bucket_of(self, age: Duration) -> Int {
 pub fn Histogram.add_to(edit self, bucket: Int, weight: Weight) {
   proved require 0 <= bucket <= @cutoffs.size
   claim @total_weight() == (old self).total_weight() + weight
-  claim every i in 0..@cutoffs.size {
-    @reaching(i) == (old self).reaching(i) + if i < bucket { weight } else { 0 }
+  claim every position in 0..@cutoffs.size {
+    @reaching(position)
+      == (old self).reaching(position) + if position < bucket { weight } else { 0 }
   }
 
   @buckets[bucket] = count.add(@buckets[bucket], weight)
@@ -56,18 +57,18 @@ pub fn Histogram.add_to(edit self, bucket: Int, weight: Weight) {
 // Returns, for each cutoff, the total weight of the ages that are at least that long.
 pub fn Histogram.totals(self) -> List<Int> {
   claim result.size == @cutoffs.size
-  claim every i, total in result { total == @reaching(i) }
-  claim every i, total in result {
-    every shorter in 0..i { result[shorter] >= total }
+  claim every position, total in result { total == @reaching(position) }
+  claim every position, total in result {
+    every shorter in 0..position { result[shorter] >= total }
   }
 
   var totals = List.filled(@cutoffs.size, 0), total = 0
-  for i in reverse 0..@cutoffs.size {
-    invariant total == @buckets[i + 1..].sum()
-    invariant every done in i..@cutoffs.size { totals[done] == @reaching(done) }
+  for position in reverse 0..@cutoffs.size {
+    invariant total == @buckets[position + 1..].sum()
+    invariant every done in position..@cutoffs.size { totals[done] == @reaching(done) }
 
-    total = count.add(total, @buckets[i + 1])
-    totals[i] = total
+    total = count.add(total, @buckets[position + 1])
+    totals[position] = total
   }
 
   totals
@@ -80,15 +81,16 @@ pub fn totals_by_floor(bands: [Histogram], cutoffs: Cutoffs) -> List<List<Int>> 
   proved require every band in bands { band.cutoffs == cutoffs }
   claim result.size == bands.size
   claim every level, totals in result {
-    totals.size == cutoffs.size and every i, total in totals { total == reaching(bands, level, i) }
+    totals.size == cutoffs.size
+      and every position, total in totals { total == reaching(bands, level, position) }
   }
 
   // A longer cutoff or a higher floor never has more.
   claim every level, totals in result {
-    every i, total in totals {
+    every position, total in totals {
       total >= 0
-        and (i == 0 or total <= totals[i - 1])
-        and (level == 0 or total <= result[level - 1][i])
+        and (position == 0 or total <= totals[position - 1])
+        and (level == 0 or total <= result[level - 1][position])
     }
   }
 
@@ -96,17 +98,17 @@ pub fn totals_by_floor(bands: [Histogram], cutoffs: Cutoffs) -> List<List<Int>> 
   var rows = List.filled(bands.size, running)
   for level in reverse 0..bands.size {
     invariant rows.size == bands.size and running.size == cutoffs.size
-    invariant every i, total in running { total == reaching(bands, level, i) }
+    invariant every position, total in running { total == reaching(bands, level, position) }
     invariant every done in level..bands.size {
       rows[done].size == cutoffs.size
-        and every i, total in rows[done] { total == reaching(bands, done, i) }
+        and every position, total in rows[done] { total == reaching(bands, done, position) }
     }
 
     prove bands[level].total_weight() <= bands.sum(band => band.total_weight())
     own = bands[level].totals()
     for position, more in own {
-      invariant running.size == cutoffs.size and every i, total in running {
-        total == reaching(bands, if i < position { level } else { level + 1 }, i)
+      invariant running.size == cutoffs.size and every other, total in running {
+        total == reaching(bands, if other < position { level } else { level + 1 }, other)
       }
 
       prove running[position] + more == reaching(bands, level, position)
@@ -117,15 +119,19 @@ pub fn totals_by_floor(bands: [Histogram], cutoffs: Cutoffs) -> List<List<Int>> 
   }
 
   prove every level in 0..bands.size {
-    every i in 1..cutoffs.size { reaching(bands, level, i) <= reaching(bands, level, i - 1) }
+    every position in 1..cutoffs.size {
+      reaching(bands, level, position) <= reaching(bands, level, position - 1)
+    }
   } by {
-    reaching_falls(bands, level, i - 1, level, i)
+    reaching_falls(bands, level, position - 1, level, position)
   }
 
   prove every level in 1..bands.size {
-    every i in 0..cutoffs.size { reaching(bands, level, i) <= reaching(bands, level - 1, i) }
+    every position in 0..cutoffs.size {
+      reaching(bands, level, position) <= reaching(bands, level - 1, position)
+    }
   } by {
-    reaching_falls(bands, level - 1, i, level, i)
+    reaching_falls(bands, level - 1, position, level, position)
   }
 
   rows
@@ -160,10 +166,10 @@ pub proof fn reaching_after_change(before: [Histogram], after: [Histogram], top:
   require 0 <= top < before.size, after.size == before.size
   require after == before.with_item_at(top, after[top]), after[top].cutoffs == before[top].cutoffs
   claim every level in 0..before.size {
-    every i in 0..before[top].cutoffs.size {
-      reaching(after, level, i)
-        == reaching(before, level, i)
-          + if level <= top { after[top].reaching(i) - before[top].reaching(i) } else { 0 }
+    every position in 0..before[top].cutoffs.size {
+      change = after[top].reaching(position) - before[top].reaching(position)
+      reaching(after, level, position)
+        == reaching(before, level, position) + if level <= top { change } else { 0 }
     }
   } by {
     if level <= top {

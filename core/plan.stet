@@ -2,7 +2,7 @@
 
 import ./histogram { Histogram }
 import ./item { Item }
-import ./tuner { Pair, Policy, Tuner, recalls_of }
+import ./tuner { Pair, PairIndex, Policy, Tuner, recalls_of }
 
 pub data Plan<Id: Owned> {
   cutoff: Duration?,
@@ -55,24 +55,22 @@ pub fn alternatives<Id: Key>(items: Map<Id, Item>, tuner: Tuner, now: Moment) ->
   claim never panics
   spec width = tuner.policy.cutoffs.size
   claim result.size == tuner.policy.floors.size * width
-  claim every at, shown in result { describes(shown, at / width, at % width, items, tuner, now) }
+  claim every i, shown in result { describes(shown, i / width, i % width, items, tuner, now) }
 
   savings = savings_of(items, tuner.policy, now)
   var listed = List<Alternative>()
   for level, floor in tuner.policy.floors {
     invariant listed.size == level * width
-    invariant every at, shown in listed {
-      describes(shown, at / width, at % width, items, tuner, now)
-    }
+    invariant every i, shown in listed { describes(shown, i / width, i % width, items, tuner, now) }
 
-    for i, cutoff in tuner.policy.cutoffs {
-      recalls = tuner.recent.map(period => recalls_of(period, level, i))
+    for position, cutoff in tuner.policy.cutoffs {
+      recalls = tuner.recent.map(period => recalls_of(period, level, position))
       listed.push(Alternative {
         cutoff,
         floor,
         is_tried: cutoff <= tuner.tried_up_to(level),
-        saved_bytes: savings.saved[level][i],
-        bytes_to_move: savings.to_move[level][i],
+        saved_bytes: savings.saved[level][position],
+        bytes_to_move: savings.to_move[level][position],
         latest_recalls: recalls.last(),
         worst_recalls: recalls.max(),
       })
@@ -92,9 +90,10 @@ pub fn savings_of<Id: Key>(items: Map<Id, Item>, policy: Policy, now: Moment) ->
   claim every level, floor in policy.floors {
     result.saved[level].size == policy.cutoffs.size
       and result.to_move[level].size == policy.cutoffs.size
-      and every i, cutoff in policy.cutoffs {
-        result.saved[level][i] == items.values().sum(item => cold_bytes(item, cutoff, floor, now))
-          and result.to_move[level][i]
+      and every position, cutoff in policy.cutoffs {
+        result.saved[level][position]
+            == items.values().sum(item => cold_bytes(item, cutoff, floor, now))
+          and result.to_move[level][position]
             == items.values().sum(item => due_bytes(item, cutoff, floor, now))
       }
   }
@@ -115,8 +114,8 @@ pub fn savings_of<Id: Key>(items: Map<Id, Item>, policy: Policy, now: Moment) ->
 
     // Each pair's bytes to move so far, with those of the items to come, make up the whole of them.
     invariant every level, floor in policy.floors {
-      every i, cutoff in policy.cutoffs {
-        histogram.reaching(fast_bands, level, i)
+      every position, cutoff in policy.cutoffs {
+        histogram.reaching(fast_bands, level, position)
             + _rest.entry_list().sum(entry => due_bytes(entry.value, cutoff, floor, now))
           == items.values().sum(other => due_bytes(other, cutoff, floor, now))
       }
@@ -124,9 +123,9 @@ pub fn savings_of<Id: Key>(items: Map<Id, Item>, policy: Policy, now: Moment) ->
 
     // The same goes for its savings.
     invariant every level, floor in policy.floors {
-      every i, cutoff in policy.cutoffs {
-        histogram.reaching(fast_bands, level, i)
-            + slow_ages.reaching(i)
+      every position, cutoff in policy.cutoffs {
+        histogram.reaching(fast_bands, level, position)
+            + slow_ages.reaching(position)
             + _rest.entry_list().sum(entry => cold_bytes(entry.value, cutoff, floor, now))
           == items.values().sum(other => cold_bytes(other, cutoff, floor, now))
       }
@@ -156,12 +155,13 @@ fn add_up(slow_ages: Histogram, fast_bands: [Histogram]) -> Savings {
   var saved = List<List<Int>>()
   for level, row in to_move {
     invariant saved.size == level and every done, sums in saved {
-      sums.size == moved.size and every i, sum in sums { sum == to_move[done][i] + moved[i] }
+      sums.size == moved.size
+        and every position, sum in sums { sum == to_move[done][position] + moved[position] }
     }
 
-    saved.push(List.filled_by(moved.size, i => {
-      prove 0 <= row[i] + moved[i] <= Int.max_value()
-      row[i] + moved[i]
+    saved.push(List.filled_by(moved.size, position => {
+      prove 0 <= row[position] + moved[position] <= Int.max_value()
+      row[position] + moved[position]
     }))
   }
 
@@ -174,18 +174,19 @@ pub fn ranking<Id: Key>(items: Map<Id, Item>, policy: Policy, now: Moment) -> Li
   proved require items.values().sum(item => item.bytes) <= Int.max_value()
   claim result.size == policy.floors.size
     and every row in result { row.size == policy.cutoffs.size }
-  claim every level, size in policy.floors {
-    every position, age in policy.cutoffs {
-      every other, floor in policy.floors {
-        every i, cutoff in policy.cutoffs {
-          if Pair { level, position }.is_no_worse(other, i, result) {
-            does_as_well(age, size, cutoff, floor, items.values(), now)
+  claim every level, floor in policy.floors {
+    every position, cutoff in policy.cutoffs {
+      every other_level, other_floor in policy.floors {
+        every other_position, other_cutoff in policy.cutoffs {
+          if PairIndex { level, position }.is_no_worse(other_level, other_position, result) {
+            other = Pair { cutoff: other_cutoff, floor: other_floor }
+            does_as_well(Pair { cutoff, floor }, other, items.values(), now)
           }
         }
       }
     }
   } by {
-    longer_saves_no_more(items.values(), age, cutoff, floor, now)
+    longer_saves_no_more(items.values(), cutoff, other_cutoff, other_floor, now)
   }
 
   // Adding up the savings is most of a close's work. With one floor, a longer cutoff never saves
@@ -194,19 +195,14 @@ pub fn ranking<Id: Key>(items: Map<Id, Item>, policy: Policy, now: Moment) -> Li
   savings_of(items, policy, now).saved
 }
 
-// Whether the pair of this age and size saves at least as much as that of this cutoff and floor. If
-// it saves the same, it has to be the shorter, or else as short and no higher.
-pub spec fn does_as_well(
-  age: Duration,
-  size: Int,
-  cutoff: Duration,
-  floor: Int,
-  items: [Item],
-  now: Moment,
-) -> Bool {
-  ours = items.sum(item => cold_bytes(item, age, size, now))
-  theirs = items.sum(item => cold_bytes(item, cutoff, floor, now))
-  ours > theirs or (ours == theirs and (age < cutoff or (age == cutoff and size <= floor)))
+// Whether a pair saves at least as much as another. If it saves the same, it has to have the
+// shorter cutoff, or else the same cutoff and no higher a floor.
+pub spec fn does_as_well(pair: Pair, other: Pair, items: [Item], now: Moment) -> Bool {
+  ours = items.sum(item => cold_bytes(item, pair.cutoff, pair.floor, now))
+  theirs = items.sum(item => cold_bytes(item, other.cutoff, other.floor, now))
+  wins_tie =
+    pair.cutoff < other.cutoff or (pair.cutoff == other.cutoff and pair.floor <= other.floor)
+  ours > theirs or (ours == theirs and wins_tie)
 }
 
 // Whether this alternative is exactly right for the floor at this level and the cutoff at this

@@ -20,8 +20,8 @@ pub fn Tuner.close_period(edit self, next: Beginning, savings: [List<Int>]) -> P
   claim result.broke_limit == (result.recalls > @policy.recall_limit)
   claim @fits(result)
   claim every level in 0..@policy.floors.size {
-    every i in 0..@policy.cutoffs.size {
-      recalls_of(result, level, i) == (old self).counted(level, i)
+    every position in 0..@policy.cutoffs.size {
+      recalls_of(result, level, position) == (old self).counted(level, position)
     }
   }
 
@@ -38,11 +38,14 @@ pub fn Tuner.close_period(edit self, next: Beginning, savings: [List<Int>]) -> P
   }
 
   // The new pair is one that's allowed, and no other that's allowed is better.
-  claim if @pair() is some(chosen) { @allows(chosen.level, chosen.position, result, old self) }
+  claim if @pair_index() is some(chosen) {
+    @allows(chosen.level, chosen.position, result, old self)
+  }
+
   claim every level in 0..@policy.floors.size {
-    every i in 0..@policy.cutoffs.size {
-      if @allows(level, i, result, old self) {
-        @pair() is some(chosen) and chosen.is_no_worse(level, i, savings)
+    every position in 0..@policy.cutoffs.size {
+      if @allows(level, position, result, old self) {
+        @pair_index() is some(chosen) and chosen.is_no_worse(level, position, savings)
       }
     }
   }
@@ -68,8 +71,8 @@ pub fn Tuner.close_period(edit self, next: Beginning, savings: [List<Int>]) -> P
   if @recent.size > @policy.window { _ = @recent.remove(0) }
 
   best = @best_pair(period, savings)
-  @cutoff = best.map(pair => @policy.cutoffs[pair.position])
+  @cutoff = best.map(index => @policy.cutoffs[index.position])
   @level = best?.level else 0
-  prove @pair() == best
+  prove @pair_index() == best
   period
 }

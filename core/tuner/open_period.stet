@@ -7,8 +7,9 @@ part of tuner
 pub fn Tuner.count_use(edit self, age: Duration, top: Int) {
   proved require 0 <= top < @policy.floors.size
   claim every level in 0..@policy.floors.size {
-    every i, cutoff in @policy.cutoffs {
-      @counted(level, i) == (old self).counted(level, i) + Int(age >= cutoff and level <= top)
+    every position, cutoff in @policy.cutoffs {
+      @counted(level, position)
+        == (old self).counted(level, position) + Int(age >= cutoff and level <= top)
     }
   }
 
@@ -39,6 +40,6 @@ pub spec fn Tuner.counted(self, level: Int, position: Int) -> Int {
 // Whether the open period has no recalls yet, either reported or under any pair.
 pub spec fn Tuner.has_counted_nothing(self) -> Bool {
   @recalls == 0 and every level in 0..@policy.floors.size {
-    every i in 0..@policy.cutoffs.size { @counted(level, i) == 0 }
+    every position in 0..@policy.cutoffs.size { @counted(level, position) == 0 }
   }
 }

@@ -18,13 +18,18 @@ pub data Policy {
   warm_up: Int where it >= 1 = 7,
 }
 
-// A floor and a cutoff, by where they are in the policy.
-pub data Pair { level: Int, position: Int }
+// One of the policy's cutoffs, with one of its floors.
+pub data Pair { cutoff: Duration, floor: Int }
+
+// Where a pair is in the policy. Throughout the package, a *level* is an index into the floors, and
+// a *position* is an index into the cutoffs.
+pub data PairIndex { level: Int, position: Int }
 
 pub spec fn Tuner.has_pair(self, level: Int, position: Int) -> Bool {
   0 <= level < @policy.floors.size and 0 <= position < @policy.cutoffs.size
 }
 
+// Whether there's a row for each floor, with a number for each cutoff.
 pub spec fn Tuner.has_every_pair(self, rows: [List<Int>]) -> Bool {
   rows.size == @policy.floors.size and every row in rows { row.size == @policy.cutoffs.size }
 }

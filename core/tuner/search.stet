@@ -2,19 +2,19 @@
 
 part of tuner
 
-fn Tuner.best_pair(self, latest: Period, savings: [List<Int>]) -> Pair? {
+fn Tuner.best_pair(self, latest: Period, savings: [List<Int>]) -> PairIndex? {
   proved require @recent.last() == latest and @has_every_pair(savings)
   proved require latest.broke_limit == (latest.recalls > @policy.recall_limit)
   claim if result is some(chosen) { @offers(chosen, latest) }
-  claim every i in 0..@policy.cutoffs.size {
-    every level in 0..@policy.floors.size { @cannot_beat(result, level, i, latest, savings) }
+  claim every position in 0..@policy.cutoffs.size {
+    every level in 0..@policy.floors.size { @cannot_beat(result, level, position, latest, savings) }
   }
 
   if @periods_closed < @policy.warm_up { return none }
   shortest = @shortest_cautious(latest)
 
   // The first of a tie stays, so the order of these loops is the rule for ties.
-  var best: Pair? = none
+  var best: PairIndex? = none
   for position in 0..@policy.cutoffs.size {
     for level, row in savings {
       invariant if best is some(chosen) {
@@ -22,8 +22,10 @@ fn Tuner.best_pair(self, latest: Period, savings: [List<Int>]) -> Pair? {
           and (chosen.position < position or (chosen.position == position and chosen.level < level))
       }
 
-      invariant every i in 0..position {
-        every other in 0..@policy.floors.size { @cannot_beat(best, other, i, latest, savings) }
+      invariant every shorter in 0..position {
+        every other_level in 0..@policy.floors.size {
+          @cannot_beat(best, other_level, shorter, latest, savings)
+        }
       }
 
       if best is some(earlier) and savings[earlier.level][earlier.position] >= row[position] {
@@ -31,7 +33,7 @@ fn Tuner.best_pair(self, latest: Period, savings: [List<Int>]) -> Pair? {
       }
 
       if position >= shortest[level] and @is_eligible(level, position, latest) {
-        best = Pair { level, position }
+        best = PairIndex { level, position }
       }
     }
   }
@@ -58,7 +60,9 @@ fn Tuner.shortest_cautious(self, latest: Period) -> List<Int> {
   proved require @recent.last() == latest
   claim result.size == @policy.floors.size
   claim every level, first in result {
-    every i in 0..@policy.cutoffs.size { @keeps_limit(level, i, latest) == (i >= first) }
+    every position in 0..@policy.cutoffs.size {
+      @keeps_limit(level, position, latest) == (position >= first)
+    }
   }
 
   var shortest = List<Int>()
@@ -71,11 +75,13 @@ fn Tuner.shortest_cautious(self, latest: Period) -> List<Int> {
     }
 
     first = @first_cautious_below(first, level, latest)
-    prove every i in 0..@policy.cutoffs.size { @keeps_limit(level, i, latest) == (i >= first) } by {
-      if i >= first {
-        stays_cautious(self, latest, level, first, level, i)
+    prove every position in 0..@policy.cutoffs.size {
+      @keeps_limit(level, position, latest) == (position >= first)
+    } by {
+      if position >= first {
+        stays_cautious(self, latest, level, first, level, position)
       } else {
-        stays_cautious(self, latest, level, i, level, first - 1)
+        stays_cautious(self, latest, level, position, level, first - 1)
       }
     }
 
@@ -108,7 +114,7 @@ fn Tuner.is_cautious(self, level: Int, position: Int, latest: Period) -> Bool {
   kept * 100 >= @recent.size * @policy.percentile
 }
 
-spec fn Tuner.offers(self, pair: Pair, latest: Period) -> Bool {
+spec fn Tuner.offers(self, pair: PairIndex, latest: Period) -> Bool {
   require @fits(latest)
 
   @has_pair(pair.level, pair.position) and @allows(pair.level, pair.position, latest, self)
@@ -117,7 +123,7 @@ spec fn Tuner.offers(self, pair: Pair, latest: Period) -> Bool {
 // Whether the pair at this level and position can't be chosen, or is no better than the best one.
 spec fn Tuner.cannot_beat(
   self,
-  best: Pair?,
+  best: PairIndex?,
   level: Int,
   position: Int,
   latest: Period,

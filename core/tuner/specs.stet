@@ -8,7 +8,7 @@ part of tuner
 pub spec fn Tuner.allows(self, level: Int, position: Int, latest: Period, before: Tuner) -> Bool {
   require @has_pair(level, position) and @fits(latest)
 
-  is_no_shorter = before.cutoff is some(age) and @policy.cutoffs[position] >= age
+  is_no_shorter = before.cutoff is some(cutoff) and @policy.cutoffs[position] >= cutoff
   is_no_lower = before.floor() is some(floor) and @policy.floors[level] >= floor
 
   @periods_closed >= @policy.warm_up
@@ -28,7 +28,7 @@ spec fn Tuner.keeps_limit(self, level: Int, position: Int, latest: Period) -> Bo
 }
 
 // Whether this saves more than another pair, or as much and doesn't lose the tie.
-pub spec fn Pair.is_no_worse(self, level: Int, position: Int, savings: [List<Int>]) -> Bool {
+pub spec fn PairIndex.is_no_worse(self, level: Int, position: Int, savings: [List<Int>]) -> Bool {
   require 0 <= @level < savings.size and 0 <= @position < savings[@level].size
   require 0 <= level < savings.size and 0 <= position < savings[level].size
 

@@ -103,15 +103,15 @@ pub fn Tuner.set_recall_limit(edit self, limit: Count) { @policy.recall_limit = 
 
 pub spec fn Tuner.bands(self) -> [Histogram] { [@ages_at_use] + @higher_ages_at_use }
 
-// The pair in force.
-pub spec fn Tuner.pair(self) -> Pair? {
-  claim if result is some(pair) {
-    @has_pair(pair.level, pair.position)
-      and pair.level == @level
-      and @cutoff == @policy.cutoffs[pair.position]
+// Where the pair in force is in the policy.
+pub spec fn Tuner.pair_index(self) -> PairIndex? {
+  claim if result is some(index) {
+    @has_pair(index.level, index.position)
+      and index.level == @level
+      and @cutoff == @policy.cutoffs[index.position]
   } else {
     @cutoff is none
   }
 
-  Pair { level: @level, position: try @policy.cutoffs.find(try @cutoff) }
+  PairIndex { level: @level, position: try @policy.cutoffs.find(try @cutoff) }
 }
