@@ -112,7 +112,7 @@ pub fn Tenant.total_bytes(self) -> Int {
 }
 
 // How long an item has to be idle to be proposed. This is none, and nothing is proposed, during the
-// warm-up and whenever no pair that has been tried is cautious enough.
+// warm-up and whenever the latest close found no pair that it could choose.
 pub fn Tenant.cutoff(self) -> Duration? {
   claim if result is some(cutoff) { @policy().cutoffs.has(cutoff) and cutoff > 0s }
   claim if result is some(cutoff) {

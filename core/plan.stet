@@ -68,7 +68,7 @@ pub fn alternatives<Id: Key>(items: Map<Id, Item>, tuner: Tuner, now: Moment) ->
       listed.push(Alternative {
         cutoff,
         floor,
-        is_tried: cutoff <= tuner.tried_up_to(level),
+        is_tried: tuner.is_tried(level, position),
         saved_bytes: savings.saved[level][position],
         bytes_to_move: savings.to_move[level][position],
         latest_recalls: recalls.last(),

@@ -7,6 +7,12 @@ pub fn Tuner.repeated_period(self, at: Moment) -> read Period? {
   if @beginning?.at == at { @recent.last() } else { none }
 }
 
+pub fn Tuner.is_tried(self, level: Int, position: Int) -> Bool {
+  proved require @has_pair(level, position)
+
+  @policy.cutoffs[position] <= @tried_up_to(level)
+}
+
 fn Tuner.tried_after_close(self, level: Int, end: Moment) -> Duration {
   proved require 0 <= level < @policy.floors.size
 

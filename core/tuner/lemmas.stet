@@ -2,7 +2,8 @@
 
 part of tuner
 
-proof fn stays_cautious(
+// If a pair keeps the limit, so does one with a longer cutoff or a higher floor.
+proof fn still_keeps_limit(
   tuner: Tuner,
   latest: Period,
   lower: Int,
@@ -12,7 +13,9 @@ proof fn stays_cautious(
 ) {
   require tuner.recent.last() == latest and tuner.has_pair(level, position)
   require 0 <= lower <= level and 0 <= shorter <= position
-  claim if tuner.keeps_limit(lower, shorter, latest) { tuner.keeps_limit(level, position, latest) }
+  claim if tuner.keeps_limit_spec(lower, shorter, latest) {
+    tuner.keeps_limit_spec(level, position, latest)
+  }
 
   prove every period in tuner.recent {
     recalls_of(period, level, position) <= recalls_of(period, lower, shorter)
@@ -21,6 +24,7 @@ proof fn stays_cautious(
   }
 }
 
+// In a recent period, a longer cutoff or a higher floor never has more recalls.
 proof fn recalls_fall(
   tuner: Tuner,
   period: Period,

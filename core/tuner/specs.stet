@@ -3,22 +3,23 @@
 
 part of tuner
 
-// Whether this pair may follow the one that was in force before, once the latest period is in the
-// window.
+// The whole rule for which pairs may be chosen. It says whether this one may follow the pair that
+// was in force before, once the latest period is in the window.
 pub spec fn Tuner.allows(self, level: Int, position: Int, latest: Period, before: Tuner) -> Bool {
-  require @has_pair(level, position) and @fits(latest)
+  require @fits(latest)
 
+  if not @has_pair(level, position) { return false }
   is_no_shorter = before.cutoff is some(cutoff) and @policy.cutoffs[position] >= cutoff
   is_no_lower = before.floor() is some(floor) and @policy.floors[level] >= floor
 
   @periods_closed >= @policy.warm_up
     and @policy.cutoffs[position] <= @tried_up_to(level)
-    and @keeps_limit(level, position, latest)
+    and @keeps_limit_spec(level, position, latest)
     and (latest.recalls <= @policy.recall_limit or (is_no_shorter and is_no_lower))
 }
 
 // Whether this pair would have kept the limit in the latest period, and in enough of the window.
-spec fn Tuner.keeps_limit(self, level: Int, position: Int, latest: Period) -> Bool {
+spec fn Tuner.keeps_limit_spec(self, level: Int, position: Int, latest: Period) -> Bool {
   require @has_pair(level, position) and @fits(latest)
 
   limit = @policy.recall_limit
