@@ -13,7 +13,7 @@ import ./core/freeing
 import ./core/histogram { Histogram }
 import ./core/item as items
 import ./core/plan as planning
-import ./core/tuner as tuning { Beginning, Pair, Tuner, recalls_of }
+import ./core/tuner as tuning { Pair, Tuner, recalls_of }
 
 pub type Alternative = planning.Alternative
 pub type ByteCount = items.ByteCount
@@ -82,8 +82,7 @@ pub type Tenant<Id: Key + Owned + Copy> {
     @open_period_recalls() == (old self).open_period_recalls()
   }
   claim every pub method except [close_period, record_recall, record_access] {
-    @tuner.ages_at_use == old @tuner.ages_at_use
-      and @tuner.higher_ages_at_use == old @tuner.higher_ages_at_use
+    @tuner.bands() == (old @tuner).bands()
   }
 
 // A tenant's history can take weeks to gather, so the caller can save it across a restart.
@@ -437,9 +436,8 @@ pub fn Tenant.close_period(edit self, at: Moment) -> ignorable Period {
 
   if @tuner.repeated_period(at) is some(repeated) { return repeated }
 
-  ages = items.longest_idle_ages(@items, @policy().floors, at)
-  beginning = Beginning { at, idle_age: ages[0], higher_idle_ages: ages[1..] }
-  period = @tuner.close_period(beginning, planning.ranking(@items, @policy(), at))
+  idle_ages = items.longest_idle_ages(@items, @policy().floors, at)
+  period = @tuner.close_period(at, idle_ages, planning.ranking(@items, @policy(), at))
   proof {
     if @tuner.pair_index() is some(chosen) {
       prove every level in 0..chosen.level {

@@ -2,6 +2,7 @@
 // periods.
 
 import bytes { Bytes }
+import ./by_floor
 import ./count
 import ./floors { Floors }
 import ./histogram { Cutoffs, Histogram }
@@ -9,9 +10,15 @@ import ./histogram { Cutoffs, Histogram }
 part tuner/policy, tuner/period, tuner/state, tuner/open_period, tuner/history
 part tuner/search, tuner/specs, tuner/lemmas
 
+// `idle_ages` has, for each floor, the longest that an unpinned item which it covers has been idle.
 // `savings` has a row for each floor, with a number for each cutoff.
-pub fn Tuner.close_period(edit self, next: Beginning, savings: [List<Int>]) -> Period {
-  proved require next.higher_idle_ages.size == @policy.floors.size - 1
+pub fn Tuner.close_period(
+  edit self,
+  at: Moment,
+  idle_ages: [Duration],
+  savings: [List<Int>],
+) -> Period {
+  proved require idle_ages.size == @policy.floors.size
   proved require @has_every_pair(savings)
   claim @policy == old @policy and @periods_closed == old @periods_closed + 1
 
@@ -27,10 +34,13 @@ pub fn Tuner.close_period(edit self, next: Beginning, savings: [List<Int>]) -> P
 
   claim @recent == (old @recent + [result])[max(0, old @recent.size + 1 - @policy.window)..]
 
-  claim @beginning == next
+  // The next period begins now, and what this one tried counts as tried.
+  claim @beginning is some(next)
+    and next.at == at
+    and every level, age in idle_ages { next.idle_age_at(level) == age }
   claim every level in 0..@policy.floors.size {
     @tried_up_to(level)
-      == if old @beginning is some(began) and began.at < next.at {
+      == if old @beginning is some(began) and began.at < at {
         max((old self).tried_up_to(level), began.idle_age_at(level))
       } else {
         (old self).tried_up_to(level)
@@ -50,22 +60,8 @@ pub fn Tuner.close_period(edit self, next: Beginning, savings: [List<Int>]) -> P
     }
   }
 
-  totals = histogram.totals_by_floor([@ages_at_use] + @higher_ages_at_use, @policy.cutoffs)
-  period = Period {
-    recalls: @recalls,
-    broke_limit: @is_over_limit(),
-    recalls_by_cutoff: totals[0],
-    higher_recalls: totals[1..],
-  }
-
-  tried = List.filled_by(@policy.floors.size, level => @tried_after_close(level, next.at))
-  @tried_age = tried[0]
-  @higher_tried_ages = tried[1..]
-
-  @beginning = next
-  @recalls = 0
-  @ages_at_use = Histogram.new(@policy.cutoffs)
-  @higher_ages_at_use = List.filled(@higher_ages_at_use.size, @ages_at_use)
+  period = period_of(@recalls, @is_over_limit(), @band_totals())
+  @begin_next_period(at, idle_ages)
   @periods_closed = count.add(@periods_closed, 1)
   @recent.push(period)
   if @recent.size > @policy.window { _ = @recent.remove(0) }

@@ -4,18 +4,20 @@ import tasks
 const policy = Policy { cutoffs: [1h, 2h, 4h], recall_limit: 1, window: 4, warm_up: 1 }
 
 const beginning = Beginning { at: Moment.epoch(), idle_age: 0s }
-const savings: List<List<Int>> = [[30, 20, 10]]
 
 // Has tried every cutoff already, so only its recalls and its policy decide.
 fn tried_tuner(settings: Policy) -> Tuner {
   Tuner { ..Tuner.new(settings), tried_age: 4h, beginning }
 }
 
+// Here, a shorter cutoff always saves more.
+fn Tuner.close(edit self) -> Period { @close_period(Moment.epoch(), [0s], [[30, 20, 10]]) }
+
 // Closes a period in which items were used at these idle ages, and returns the new cutoff.
 fn Tuner.run_period(edit self, ages: [Duration], recalls: Int = 0) -> Duration? {
   for age in ages { @count_use(age, 0) }
   for _ in 0..recalls { @count_recall() }
-  _ = @close_period(beginning, savings)
+  _ = @close()
   @cutoff
 }
 
@@ -81,21 +83,21 @@ type Counted = uses_at_one_age | uses_at_two_ages | recalls | periods
 fn count_on_from(start: Count, counted: Counted) -> Int {
   tasks.isolated(() => {
     var tuner = tried_tuner(Policy { ..policy, window: 1 })
-    _ = tuner.close_period(beginning, savings)
+    _ = tuner.close()
     match counted {
       :uses_at_one_age | :uses_at_two_ages => {
         tuner.ages_at_use.add(1h, start)
         tuner.count_use(if counted is :uses_at_one_age { 1h } else { 2h }, 0)
-        tuner.close_period(beginning, savings).recalls_by_cutoff[0]
+        tuner.close().recalls_by_cutoff[0]
       }
       :recalls => {
         tuner.recalls = start
         tuner.count_recall()
-        tuner.close_period(beginning, savings).recalls
+        tuner.close().recalls
       }
       :periods => {
         tuner.periods_closed = start
-        _ = tuner.close_period(beginning, savings)
+        _ = tuner.close()
         tuner.periods_closed
       }
     }

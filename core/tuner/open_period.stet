@@ -13,15 +13,7 @@ pub fn Tuner.count_use(edit self, age: Duration, top: Int) {
     }
   }
 
-  // Every band has the same buckets. Searching a fixed one lets the processor do this while it's
-  // still finding `top`.
-  bucket = @ages_at_use.bucket_of(age)
-  if top == 0 {
-    @ages_at_use.add_to(bucket, 1)
-  } else {
-    @higher_ages_at_use[top - 1].add_to(bucket, 1)
-  }
-
+  @add_to_band(top, age)
   proof histogram.reaching_after_change((old self).bands(), @bands(), top)
 }
 

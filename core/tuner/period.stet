@@ -14,6 +14,14 @@ pub data Period {
   higher_recalls: List<List<Int>> = [],
 }
 
+// `rows` has a row for each floor, with the recalls that each cutoff would have caused.
+fn period_of(recalls: Int, broke_limit: Bool, rows: [List<Int>]) -> Period {
+  proved require rows.size > 0
+
+  (recalls_by_cutoff, higher_recalls) = by_floor.split(rows)
+  Period { recalls, broke_limit, recalls_by_cutoff, higher_recalls }
+}
+
 // How many recalls each pair would have caused, in the order of a plan's alternatives.
 pub fn Period.recalls_by_pair(self) -> List<Int> {
   spec width = @recalls_by_cutoff.size
@@ -34,11 +42,7 @@ pub fn recalls_of(period: Period, level: Int, position: Int) -> Int {
   proved require level == 0 or position < period.higher_recalls[level - 1].size
   claim never panics
 
-  if level == 0 {
-    period.recalls_by_cutoff[position]
-  } else {
-    period.higher_recalls[level - 1][position]
-  }
+  by_floor.at_level(period.recalls_by_cutoff, period.higher_recalls, level)[position]
 }
 
 // Whether the period has a count for each pair.

@@ -33,6 +33,8 @@ fn Tuner.best_pair(self, latest: Period, savings: [List<Int>]) -> PairIndex? {
         }
       }
 
+      invariant every lower in 0..level { @cannot_beat(best, lower, position, latest, savings) }
+
       if best is some(earlier) and savings[earlier.level][earlier.position] >= row[position] {
         continue
       }

@@ -10,11 +10,12 @@ pub data Beginning { at: Moment, idle_age: Duration, higher_idle_ages: List<Dura
 pub fn Beginning.idle_age_at(self, level: Int) -> Duration {
   proved require 0 <= level <= @higher_idle_ages.size
 
-  if level == 0 { @idle_age } else { @higher_idle_ages[level - 1] }
+  by_floor.at_level(@idle_age, @higher_idle_ages, level)
 }
 
-// What's kept for each floor is in two fields, one for the lowest and a `higher_` list for the
-// rest. That way, what was saved before there were floors reads back as it is, with no `upgrade`.
+// by_floor.stet explains the `higher_` fields. Some claims below give a rule twice, once for the
+// lowest floor and once for the rest. Don't merge them: a type's claims are part of its saved form,
+// so even renaming a variable in one stops each importer's release until it runs `stet accept`.
 pub type Tuner {
   pub readonly policy: Policy,
   // With no cutoff nothing moves, so none counts as longer than any other.
@@ -96,11 +97,48 @@ pub fn Tuner.floor(self) -> Int? {
 pub fn Tuner.tried_up_to(self, level: Int) -> Duration {
   proved require 0 <= level < @policy.floors.size
 
-  if level == 0 { @tried_age else @cutoff else 0s } else { @higher_tried_ages[level - 1] }
+  lowest = @tried_age else @cutoff else 0s
+  by_floor.at_level(lowest, @higher_tried_ages, level)
 }
 
 pub fn Tuner.set_recall_limit(edit self, limit: Count) { @policy.recall_limit = limit }
 
+// Adds a use at this idle age to the band of the floor at this level.
+fn Tuner.add_to_band(edit self, level: Int, age: Duration) {
+  proved require 0 <= level < @policy.floors.size
+
+  // Every band has the same buckets. Searching a fixed one lets the processor do this while it's
+  // still finding `level`.
+  bucket = @ages_at_use.bucket_of(age)
+  if level == 0 {
+    @ages_at_use.add_to(bucket, 1)
+  } else {
+    @higher_ages_at_use[level - 1].add_to(bucket, 1)
+  }
+}
+
+// The open period's uses that count against each pair, with a row for each floor.
+fn Tuner.band_totals(self) -> List<List<Int>> {
+  histogram.totals_by_floor([@ages_at_use] + @higher_ages_at_use, @policy.cutoffs)
+}
+
+// Marks what the open period has tried, and replaces it with one that has counted nothing.
+fn Tuner.begin_next_period(edit self, at: Moment, idle_ages: [Duration]) {
+  proved require idle_ages.size == @policy.floors.size
+
+  tried_ages = List.filled_by(@policy.floors.size, level => @tried_after_close(level, at))
+  (tried_age, higher_tried_ages) = by_floor.split(tried_ages)
+  @tried_age = tried_age
+  @higher_tried_ages = higher_tried_ages
+
+  (idle_age, higher_idle_ages) = by_floor.split(idle_ages)
+  @beginning = Beginning { at, idle_age, higher_idle_ages }
+  @recalls = 0
+  @ages_at_use = Histogram.new(@policy.cutoffs)
+  @higher_ages_at_use = List.filled(@higher_ages_at_use.size, @ages_at_use)
+}
+
+// The open period's histograms, one for each floor. `histogram.totals_by_floor` explains a band.
 pub spec fn Tuner.bands(self) -> [Histogram] { [@ages_at_use] + @higher_ages_at_use }
 
 // Where the pair in force is in the policy.
