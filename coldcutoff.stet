@@ -15,6 +15,8 @@ import ./core/item as items
 import ./core/plan as planning
 import ./core/tuner as tuning { Pair, Tuner, recalls_of }
 
+part specs/close
+
 pub type Alternative = planning.Alternative
 pub type ByteCount = items.ByteCount
 pub type Count = tuning.Count
@@ -118,6 +120,8 @@ pub fn Tenant.cutoff(self) -> Duration? {
     any level, floor in @policy().floors { @floor() == floor and @has_tried_pair(cutoff, level) }
   }
 
+  claim result == @tuner.pair_index().map(index => @policy().cutoffs[index.position])
+
   @tuner.cutoff
 }
 
@@ -125,6 +129,7 @@ pub fn Tenant.cutoff(self) -> Duration? {
 pub fn Tenant.floor(self) -> Int? {
   claim (result is none) == (@tuner.cutoff is none)
   claim if result is some(floor) { @policy().floors.has(floor) }
+  claim result == @tuner.pair_index().map(index => @policy().floors[index.level])
 
   @tuner.floor()
 }
@@ -307,165 +312,34 @@ pub fn Tenant.record_recall(edit self, id: read Id, at: Moment) fails Refusal {
 // A close with exactly the time of the latest close is a repeat. It changes nothing and returns
 // that close's period again, so retry a close with its original time.
 pub fn Tenant.close_period(edit self, at: Moment) -> ignorable Period {
+  // These hold of every close, even a repeat. specs/close.stet defines their terms.
   claim never panics except [count.overflow]
-  claim @tuner.fits(result) and @recent_periods().last() == result
-
-  // A repeat changes nothing, and any other close ends a period.
-  spec ends_period = not (old self).was_last_closed_at(at)
-  claim ends_period or identical(self, old self)
-  claim @was_last_closed_at(at)
-
-  // The period holds exactly what was counted, and the next one starts from nothing.
-  claim if ends_period {
-    result.recalls == (old self).open_period_recalls()
-      and result.broke_limit == (result.recalls > @policy().recall_limit)
-  }
-
-  claim if ends_period {
-    every position, recalls in result.recalls_by_cutoff {
-      recalls == (old @tuner).counted(0, position)
-    }
-  }
-
-  claim if ends_period {
-    every level in 0..@policy().floors.size {
-      every position in 0..@policy().cutoffs.size {
-        recalls_of(result, level, position) == (old @tuner).counted(level, position)
-      }
-    }
-  }
-
-  claim if ends_period { @tuner.has_counted_nothing() }
-
-  // Just that one period joins the history, and the oldest leaves only if the window is full.
-  spec history = (old self).recent_periods() + [result]
-  claim if ends_period {
-    @recent_periods() == history[max(0, history.size - @policy().window)..]
-  }
-
-  claim @tuner.periods_closed == old @tuner.periods_closed + Int(ends_period)
-
-  // A pair has been tried if it had been before, or if this period tried it. One with no known
-  // beginning tries nothing, and nor does one that doesn't end later than it began.
-  claim every level in 0..@policy().floors.size {
-    every cutoff in @policy().cutoffs {
-      @has_tried_pair(cutoff, level)
-        == ((old self).has_tried_pair(cutoff, level)
-          or (old self).is_trying_pair(cutoff, level, at))
-    }
-  }
-
-  // The next period begins now, and is to try each floor with just the cutoffs that an unpinned
-  // item which it covers has reached.
-  claim if ends_period {
-    @tuner.beginning is some(next) and next.at == at and every level, floor in @policy().floors {
-      every cutoff in @policy().cutoffs {
-        (next.idle_age_at(level) >= cutoff) == any id: Id {
-          @get(id) is some(item)
-            and item.pinned_since is none
-            and item.is_covered_by(floor)
-            and at - item.last_used >= cutoff
-        }
-      }
-    }
-  }
-
-  // The new pair is one that's allowed.
-  claim if @tuner.pair_index() is some(chosen) {
-    (not ends_period or @tuner.allows(chosen.level, chosen.position, result, old @tuner))
-      and @cutoff() == @policy().cutoffs[chosen.position]
-      and @floor() == @policy().floors[chosen.level]
-  } else {
-    @cutoff() is none and @floor() is none
-  }
-
-  // No other that's allowed saves more, or saves as much and should have won the tie.
-  claim every level, floor in @policy().floors {
-    every position, cutoff in @policy().cutoffs {
-      if ends_period and @tuner.allows(level, position, result, old @tuner) {
-        @does_as_well_as(Pair { cutoff, floor }, at)
-      }
-    }
-  }
-
-  // A period that breaks the recall limit never shortens the cutoff or lowers the floor, or sets
-  // them if there were none.
-  claim if result.recalls > @policy().recall_limit and @cutoff() is some(next) {
-    (old self).cutoff() is some(previous) and next >= previous
-  }
-
-  claim if result.recalls > @policy().recall_limit and @floor() is some(next) {
-    (old self).floor() is some(previous) and next >= previous
-  }
-
-  // If the pair in force would have broken the limit, it's given up for a longer cutoff, a higher
-  // floor or none, even if the caller moved nothing and so had no recalls.
-  claim every level, floor in @policy().floors {
-    every position, cutoff in @policy().cutoffs {
-      if ends_period
-          and (old self).cutoff() == cutoff
-          and (old self).floor() == floor
-          and recalls_of(result, level, position) > @policy().recall_limit {
-        if @cutoff() is some(new_cutoff) and @floor() is some(new_floor) {
-          new_cutoff > cutoff or new_floor > floor
-        }
-      }
-    }
-  }
-
-  // These two don't go through `allows`, in case that's wrong. The new pair would have kept the
-  // limit in this period, and at a percentile of 100, in every recent one.
-  claim if ends_period and @tuner.pair_index() is some(chosen) {
-    recalls_of(result, chosen.level, chosen.position) <= @policy().recall_limit
-      and (@policy().percentile < 100 or @always_kept_limit(chosen.level, chosen.position))
-  }
-
-  // And no space is wasted. If the warm-up is over and the limit wasn't broken, a tried pair that
-  // always kept it is never passed over for one that saves less, or for none.
-  claim if ends_period and @tuner.periods_closed >= @policy().warm_up and not result.broke_limit {
-    every level, floor in @policy().floors {
-      every position, cutoff in @policy().cutoffs {
-        if @has_tried_pair(cutoff, level) and @always_kept_limit(level, position) {
-          @does_as_well_as(Pair { cutoff, floor }, at)
-        }
-      }
-    }
-  }
-
   claim identical(@items, old @items)
+  claim @was_last_closed_at(at) and @recent_periods().last() == result and @tuner.fits(result)
+  claim @marked_tried_pairs(old self, at)
+  claim if result.recalls > @policy().recall_limit { @got_no_bolder(old self) }
+
+  // A repeat changes nothing.
+  spec is_repeat = (old self).was_last_closed_at(at)
+  claim if is_repeat { identical(self, old self) }
+
+  // Any other close ends a period, and chooses a pair.
+  claim if not is_repeat {
+    (old self).has_counted(result) and @added_to_history(old self, result)
+  }
+
+  claim if not is_repeat { @began_period(at) }
+  claim if not is_repeat { @chose_best_allowed_pair(old self, result, at) }
+  claim if not is_repeat { @chose_within_limit(result) }
+  claim if not is_repeat { @wasted_no_space(result, at) }
+  claim if not is_repeat { @gave_up_failing_pair(old self, result) } by {
+    tuning.no_bolder_pairs_kept_limit(@tuner, result)
+  }
 
   if @tuner.repeated_period(at) is some(repeated) { return repeated }
 
   idle_ages = items.longest_idle_ages(@items, @policy().floors, at)
-  period = @tuner.close_period(at, idle_ages, planning.ranking(@items, @policy(), at))
-  proof {
-    if @tuner.pair_index() is some(chosen) {
-      prove every level in 0..chosen.level {
-        @policy().floors[level] < @policy().floors[chosen.level]
-      }
-
-      prove every shorter in 0..chosen.position {
-        @policy().cutoffs[shorter] < @policy().cutoffs[chosen.position]
-      }
-
-      prove recalls_of(period, chosen.level, chosen.position) <= @policy().recall_limit
-      prove every level in chosen.level..@policy().floors.size {
-        every position in chosen.position..@policy().cutoffs.size {
-          recalls_of(period, level, position) <= recalls_of(period, chosen.level, chosen.position)
-        }
-      } by {
-        histogram.reaching_falls(
-          (old @tuner).bands(),
-          chosen.level,
-          chosen.position,
-          level,
-          position,
-        )
-      }
-    }
-  }
-
-  period
+  @tuner.close_period(at, idle_ages, planning.ranking(@items, @policy(), at))
 }
 
 // Returns the items to move, and what each pair would save. It looks at every item. An item
@@ -643,13 +517,6 @@ pub spec fn Tenant.is_trying(self, cutoff: Duration, end: Moment) -> Bool {
 
 pub spec fn Tenant.has_tried(self, cutoff: Duration) -> Bool { @has_tried_pair(cutoff, 0) }
 
-// Whether there's a pair in force, and the other neither saves more nor wins a tie with it.
-spec fn Tenant.does_as_well_as(self, other: Pair, now: Moment) -> Bool {
-  @cutoff() is some(cutoff)
-    and @floor() is some(floor)
-    and planning.does_as_well(Pair { cutoff, floor }, other, @items.values(), now)
-}
-
 // Whether every item that was pinned still is.
 spec fn Tenant.keeps_pins_of(self, before: Tenant<Id>) -> Bool {
   every id: Id {
@@ -663,15 +530,6 @@ spec fn Tenant.keeps_pins_of(self, before: Tenant<Id>) -> Bool {
 spec fn Tenant.keeps_uses_of(self, before: Tenant<Id>) -> Bool {
   every id: Id {
     if before.get(id) is some(was) { @get(id) is some(item) and item.last_used >= was.last_used }
-  }
-}
-
-// Whether this pair would have kept the limit in every recent period.
-spec fn Tenant.always_kept_limit(self, level: Int, position: Int) -> Bool {
-  require @tuner.has_pair(level, position)
-
-  every period in @recent_periods() {
-    recalls_of(period, level, position) <= @policy().recall_limit
   }
 }
 

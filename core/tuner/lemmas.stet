@@ -24,6 +24,28 @@ proof fn still_keeps_limit(
   }
 }
 
+// If the pair in force would have kept the limit in the latest period, so would each pair whose
+// cutoff is no shorter and whose floor is no lower.
+pub proof fn no_bolder_pairs_kept_limit(tuner: Tuner, latest: Period) {
+  require tuner.recent.last() == latest
+
+  spec policy = tuner.policy
+  claim every level, floor in policy.floors {
+    every position, cutoff in policy.cutoffs {
+      if tuner.pair_index() is some(chosen)
+          and recalls_of(latest, chosen.level, chosen.position) <= policy.recall_limit
+          and cutoff >= policy.cutoffs[chosen.position]
+          and floor >= policy.floors[chosen.level] {
+        recalls_of(latest, level, position) <= policy.recall_limit
+      }
+    }
+  } by {
+    if tuner.pair_index() is some(chosen) {
+      recalls_fall(tuner, latest, chosen.level, chosen.position, level, position)
+    }
+  }
+}
+
 // In a recent period, a longer cutoff or a higher floor never has more recalls.
 proof fn recalls_fall(
   tuner: Tuner,
