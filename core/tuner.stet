@@ -1,5 +1,8 @@
 // Chooses the cutoff and the floor, from the recalls that each pair would have caused in recent
-// periods.
+// periods. This file closes a period, and each other job has a part in tuner/.
+//
+// They're parts and not modules because a saved type is known by its module. Moving one to another
+// would stop each importer's release until it ran `stet accept`.
 
 import bytes { Bytes }
 import ./by_floor
@@ -7,11 +10,14 @@ import ./count
 import ./floors { Floors }
 import ./histogram { Cutoffs, Histogram }
 
-part tuner/policy, tuner/period, tuner/state, tuner/open_period, tuner/history
-part tuner/search, tuner/specs, tuner/lemmas
+part tuner/policy, tuner/period  // The records that callers see.
+part tuner/state  // The Tuner itself, as it's saved.
+part tuner/open_period, tuner/history  // What's being counted, and what has been.
+part tuner/search  // The code that finds the best pair.
+part tuner/specs, tuner/lemmas  // The rule that it's proved against, and facts for the proofs.
 
 // `idle_ages` has, for each floor, the longest that an unpinned item which it covers has been idle.
-// `savings` has a row for each floor, with a number for each cutoff.
+// `savings` has a row for each floor, with a number for each cutoff. Only their order matters.
 pub fn Tuner.close_period(
   edit self,
   at: Moment,

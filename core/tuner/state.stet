@@ -34,6 +34,7 @@ pub type Tuner {
   pub readonly ages_at_use: Histogram,
   pub readonly higher_ages_at_use: List<Histogram> = [],
 }
+  // Everything is kept for just the policy's floors and cutoffs.
   claim @ages_at_use.cutoffs == @policy.cutoffs
   claim @higher_ages_at_use.size == @policy.floors.size - 1
   claim @higher_tried_ages.size == @policy.floors.size - 1
@@ -44,6 +45,7 @@ pub type Tuner {
     period.higher_recalls.size == @policy.floors.size - 1
       and every row in period.higher_recalls { row.size == @policy.cutoffs.size }
   }
+  // The window holds as many periods as it can.
   claim @recent.size == min(@periods_closed, @policy.window)
   // The pair in force is one of the policy's, and there's none during the warm-up. Saved data is
   // tested against these claims, so damage can't bring in any other pair.
