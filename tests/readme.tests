@@ -1,6 +1,7 @@
 // Checks the results of README.md's examples.
 
 import coldcutoff { FreeingPlan, Policy, Tenant }
+import ./tenants { close_for_recalls, moves, pair, savings }
 
 const start = Moment.epoch()
 
@@ -17,6 +18,20 @@ test "the example moves the backup, and keeps the notes" {
   expect plan.alternatives.map(other => other.saved_bytes) == [9040, 9000, 0]
   tenant.record_move("backup.tar")
   expect (tenant.fast_bytes, tenant.slow_bytes) == (40, 9000)
+}
+
+test "the example of floors moves the video, and leaves the small items" {
+  policy = Policy { cutoffs: [1h, 6h], floors: [0, 100], recall_limit: 0, warm_up: 1 }
+  var tenant = Tenant<Text>.new(policy)
+  tenant.add("video.mp4", 1000, start - 2h)
+  tenant.add("old.log", 50, start - 10h)
+  tenant.add("icon.png", 10, start - 2h)
+  tenant.close_period(start)
+  tenant.record_access("icon.png", start + 30m)
+
+  expect close_for_recalls(edit tenant, 1) == [1, 0, 0, 0]
+  expect savings(tenant, 1) == [1050, 50, 1000, 0]
+  expect pair(tenant) == (1h, 100) and moves(tenant, 1) == ["video.mp4"]
 }
 
 test "the example of freeing space takes the log first, and leaves the draft" {
