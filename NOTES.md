@@ -15,26 +15,16 @@ None.
 9. A tenant that I've saved, in this version or an earlier one, reads back with nothing lost.
 
 ## Other rules
-- The limit counts one tenant's recalls in one period, whatever their sizes.
-- The possible cutoffs and floors are the caller's lists, of any length.
-- By default, a pair has to have kept the limit in every recent period. The caller can ask for a smaller share of them, but the latest always counts.
-- An access to a slow item is no recall by itself. The item is slow until its recall is reported.
-- Saved data has no checksum. That's left to the caller's storage.
-- An item that has been idle for exactly the cutoff is cold. A period with exactly the limit's recalls keeps the limit.
-- An item counts as fast, and is proposed again, until its move is reported.
+- A policy can have any number of cutoffs and floors, so long as it has one of each.
+- A tenant's total can't be more than 2^63 - 1 bytes.
+- An item that has been idle for exactly the cutoff has reached it.
 - The move of any fast item can be reported, even a pinned one or one that wasn't proposed.
+- An access to a slow item isn't a reported recall by itself.
 - A recall is also a use. If its access is reported too, with the same time, the two count once. A resize isn't a use.
 - An access that's dated before the item's last use is accepted, and changes nothing. So an item whose use is dated in the future isn't proposed until a cutoff after that date.
+- A use of an item that no floor covers is still its last use.
 - Pins don't nest, and don't reset an item's idle age or bring it back from slow storage.
-- A use of a pinned item counts only against the cutoffs that the item reached before it was pinned.
 - A pair's savings leave out pinned items, and include cold items that have already moved, however small.
-- A use of a fast item that's smaller than every floor counts against no pair, but is still its last use.
-- A new recall limit starts or ends a pause at once. It only changes the pair when the open period closes, and the whole window is then judged by it.
-- A tenant's total can't be more than 2^63 - 1 bytes. An item can be of 0 bytes.
-- A tenant that was saved before closes had a time keeps its cutoff. That one and the shorter ones count as tried, and if it has none, none do. Its open period has no known beginning and tries nothing, and its next close is never a repeat.
-- A tenant that was saved before there were floors has just the floor 0.
-- A close that isn't a repeat is accepted with any time, and the next period begins then, even if that's earlier than the last close.
-- A repeat returns its period as it was, even if the limit has changed since.
-- A request to free space takes the larger first of two items with the same last use, and leaves out items of 0 bytes.
-- While there's no pair in force, a request to free space proposes nothing, and its whole amount is short.
-- The amount to free can be from 0 to 2^63 - 1. A negative one panics, as a negative size does.
+- A new recall limit only changes the pair when the open period closes, and the whole window is then judged by it. A repeat returns its period as it was, even if the limit has changed since.
+- The next period begins at the time of its close, even if that's earlier than the close before.
+- If a tenant was saved before closes had a time, its open period tries nothing, and its next close is never a repeat. If it had no cutoff, none counts as tried.
